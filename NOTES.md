@@ -1,0 +1,22 @@
+# Notes
+
+## Open questions
+- **Is the busiest hour a clock hour?** Here it isn't: it's any 3,600 seconds in a row, since a peak
+  from 09:30 to 10:30 would otherwise be split in two, and the link sized too small.
+- **Busiest by what measure?** Here it's channel-seconds, so a call that's six channels wide counts
+  six times. All types share that one hour, even a type whose own peak is at another time.
+- **Which hour wins a tie?** The earliest that doesn't start before the first call. Tied hours may
+  have different mixes of calls, and so need different links. Only the earliest is sized.
+- **Where do the targets and the link's size come from?** The spec doesn't say. Each type's target is
+  listed beside its width, and the link's size is an option.
+- **Do the records include the calls that were refused?** They're taken as the whole demand. If a
+  congested link recorded only the calls that it carried, the true odds are worse than those printed.
+
+## Rules that must always hold
+1. No hour in the records is busier than the one that's reported.
+2. A call that crosses the edge of the busy hour contributes only its seconds inside it.
+3. A call is blocked exactly when fewer channels are free than it needs.
+4. The odds are exactly those of the Kaufman-Roberts recurrence. Rounding never decides whether a
+   target is met.
+5. The recommended capacity meets every type's target at once, and no smaller one does.
+6. A record that can't be understood stops the run. It's never skipped or guessed at.
