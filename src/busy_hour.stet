@@ -2,40 +2,119 @@
 //
 // As an hour slides over a call, the call's part in it rises, stays level and falls, in straight
 // lines. So the total is made of straight lines too, and its peak is at one of their corners.
-import ./traffic { Call, Stream, Time, Width, hour }
+import ./traffic { Call, Stream, Time, Width, hour, overlap }
+
+part proofs/busy_hour
 
 // From the hour that starts `at`, the total gains `bend` more with each second than it did before.
 data Corner { at: Int, bend: Int }
 
+pub spec fn channel_seconds(streams: [Stream], hour_start: Int) -> Int {
+  streams.sum(stream => stream.calls.sum(call => stream.width * overlap(call, hour_start)))
+}
+
+// Whether some call starts at `time` or before it.
+pub spec fn has_begun(streams: [Stream], time: Int) -> Bool {
+  any stream in streams {
+    any call in stream.calls { call.start <= time }
+  }
+}
+
 // Returns the start of the busiest hour, or none if no call lasts a second. A tie goes to the
 // earliest hour that doesn't start before the first call.
 pub fn find(streams: [Stream]) -> Time? {
+  claim if result is none {
+    every other: Int { channel_seconds(streams, other) <= 0 }
+  }
+
+  claim if result is some(start) {
+    has_begun(streams, start) and channel_seconds(streams, start) > 0
+  }
+
+  claim if result is some(start) {
+    every other: Int {
+      channel_seconds(streams, other) <= channel_seconds(streams, start)
+    }
+  }
+
+  claim if result is some(start) {
+    every other: Int {
+      if other < start and has_begun(streams, other) {
+        channel_seconds(streams, other) < channel_seconds(streams, start)
+      }
+    }
+  }
+
   var corners = corners_of(streams)
+  spec unsorted = corners
   corners.sort_by_int(corner => corner.at)
+  prove every time: Int { height(corners, time) == channel_seconds(streams, time) } by {
+    order_is_ignored(corners, unsorted, time)
+  }
+
   peak = try first_peak(corners)
   first = first_start(streams) else panic("traffic comes from a call")
+  proof waiting_loses_nothing(streams, peak, first)
   max(peak, first)
 }
 
 fn first_start(streams: [Stream]) -> Time? {
+  claim every time: Int {
+    has_begun(streams, time) == (result is some(start) and start <= time)
+  }
+
   var first: Time? = none
-  for stream in streams {
-    for call in stream.calls { first = min(first else call.start, call.start) }
+  for done, stream in streams {
+    invariant every time: Int {
+      has_begun(streams[..done], time) == (first is some(start) and start <= time)
+    }
+
+    for seen, call in stream.calls {
+      invariant every time: Int {
+        (has_begun(streams[..done], time)
+            or stream.calls[..seen].any(earlier => earlier.start <= time))
+          == (first is some(start) and start <= time)
+      }
+
+      first = min(first else call.start, call.start)
+    }
   }
 
   first
 }
 
 fn corners_of(streams: [Stream]) -> List<Corner> {
+  claim slope_after(result) == 0
+  claim every time: Int { height(result, time) == channel_seconds(streams, time) }
+
   var corners = List<Corner>()
-  for stream in streams {
-    for call in stream.calls { add_corners(edit corners, call, stream.width) }
+  for done, stream in streams {
+    invariant slope_after(corners) == 0
+    invariant every time: Int {
+      height(corners, time) == channel_seconds(streams[..done], time)
+    }
+
+    for seen, call in stream.calls {
+      invariant slope_after(corners) == 0
+      invariant every time: Int {
+        height(corners, time)
+          == channel_seconds(streams[..done], time)
+            + stream.calls[..seen].sum(earlier => stream.width * overlap(earlier, time))
+      }
+
+      add_corners(edit corners, call, stream.width)
+    }
   }
 
   corners
 }
 
 fn add_corners(edit corners: List<Corner>, call: Call, width: Width) {
+  claim slope_after(corners) == slope_after(old corners)
+  claim every time: Int {
+    height(corners, time) == height(old corners, time) + width * overlap(call, time)
+  }
+
   end = call.start + call.duration
   corners.push(Corner { at: call.start - hour, bend: width })
   corners.push(Corner { at: end - hour, bend: -width })
@@ -43,16 +122,59 @@ fn add_corners(edit corners: List<Corner>, call: Call, width: Width) {
   corners.push(Corner { at: end, bend: width })
 }
 
-// Returns where the total is first at its highest, or none if it never rises. The corners have to
-// be in order of time.
+// Returns where the total is first at its highest, or none if it never rises.
 fn first_peak(corners: [Corner]) -> Int? {
+  proved require is_in_order(corners)
+  proved require slope_after(corners) == 0
+  claim if result is none {
+    every time: Int { height(corners, time) <= 0 }
+  }
+
+  claim if result is some(top) {
+    height(corners, top) > 0 and every time: Int {
+      height(corners, time) <= height(corners, top)
+        and (time >= top or height(corners, time) < height(corners, top))
+    }
+  }
+
   var at = (try corners.first()).at, slope: i128 = 0, total: i128 = 0
   var peak: Int? = none, highest: i128 = 0
-  for corner in corners {
+  prove every time: Int {
+    if time <= at { height(corners, time) == 0 }
+  } by {
+    flat_before(corners, time)
+  }
+
+  for done, corner in corners {
+    invariant at == corners[max(done - 1, 0)].at
+    invariant slope == slope_after(corners[..done]) and total == height(corners, at)
+    invariant every time: Int {
+      if time <= at { height(corners, time) <= highest }
+    }
+
+    invariant if peak is some(top) {
+      highest == height(corners, top) and highest > 0
+    } else {
+      highest == 0
+    }
+
+    invariant if peak is some(top) {
+      every time: Int {
+        if time < top { height(corners, time) < highest }
+      }
+    }
+
+    proof no_peak_between(corners, done, at, corner.at)
     total += slope * (corner.at - at)
     at = corner.at
     slope += corner.bend
     if total > highest { (peak, highest) = (at, total) }
+  }
+
+  prove every time: Int {
+    if time >= at { height(corners, time) == total }
+  } by {
+    straight_between(corners, corners.size, at, time)
   }
 
   peak
