@@ -1,0 +1,34 @@
+test "fractions are compared by value" {
+  expect Fraction(2, 6).is_at_most(Fraction(1, 3))
+  expect not Fraction(1, 3).is_at_most(Fraction(333_333_333_333_333_333, 1_000_000_000_000_000_000))
+}
+
+test "lowest terms" {
+  expect Fraction(5400, 3600).lowest_terms() == "3/2"
+  expect Fraction(7200, 3600).lowest_terms() == "2"
+  expect Fraction(0, 3600).lowest_terms() == "0"
+}
+
+test "decimals round to the nearest, and a half goes up" {
+  expect Fraction(100, 3).decimal() == "33.3333"
+  expect Fraction(2, 3).decimal() == "0.6667"
+  expect Fraction(1, 20_000).decimal() == "0.0001"
+}
+
+test "only a certainty is shown as 0% or 100%" {
+  expect Fraction(0, 7).percent() == "0.0000%"
+  expect Fraction(1, 10_000_000).percent() == "<0.0001%"
+  expect Fraction(1, 8).percent() == "12.5000%"
+  expect Fraction(9_999_999, 10_000_000).percent() == ">99.9999%"
+  expect Fraction(7, 7).percent() == "100.0000%"
+}
+
+test "a percentage is read exactly" {
+  expect parse_percent("2%") == Fraction(2, 100)
+  expect parse_percent("0.05%") == Fraction(5, 10_000)
+  expect parse_percent(".5%") == Fraction(5, 1000)
+}
+
+test "anything else isn't a percentage" {
+  expect parse_percent(each("", "%", ".%", "0.01", "-1%", "1.2.3%", "1e3%", "1,5%", "1%%")) is none
+}
