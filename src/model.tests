@@ -1,0 +1,32 @@
+// A slow model of the odds, which doesn't use the recurrence. It lists every mix of calls that fits
+// on the link, and weighs it by the product of erlangs^n / n! for each type.
+import big { Integer }
+import ./fraction { Fraction }
+import ./traffic { Load }
+
+// Returns the weight of the mixes that fit in `room` channels. To keep it whole, it's multiplied by
+// 3600^most * most! for each type.
+fn weight_of_mixes(loads: [Load], room: Int, most: Int) -> Integer {
+  if room < 0 { return Integer.from_int(0) }
+  load = loads.first() else return Integer.from_int(1)
+  var sum = Integer.from_int(0)
+  for count in 0..=room / load.width {
+    var term = Integer.from_int(load.seconds).pow(count)
+    for unused in count + 1..=most { term = term.mul_int(3600 * unused) }
+    sum = sum.add(term.mul(weight_of_mixes(loads[1..], room - count * load.width, most)))
+  }
+
+  sum
+}
+
+pub fn blocking(loads: [Load], capacity: Int, width: Int) -> Fraction {
+  every_mix = weight_of_mixes(loads, capacity, capacity)
+  with_room = weight_of_mixes(loads, capacity - width, capacity)
+  Fraction { numerator: every_mix.sub(with_room), denominator: every_mix }
+}
+
+// Makes up to three loads, each at most 6 channels wide and under 3 erlangs.
+pub fn small_loads(drawn: [(u8, u16)]) -> List<Load> {
+  drawn.first_items(3)
+    .map(((width, seconds)) => Load { width: 1 + width % 6, seconds: seconds % 10_800 })
+}
