@@ -1,0 +1,75 @@
+// These tests run the real main on a simulated machine.
+import server/scenarios { CommandResult, run_command, write_file }
+
+const types_file = "type,channels,target\nvoice,1,20%\nvideo,2,40%\n"
+
+// The busiest hour is from 09:30 to 10:30. Each type has one erlang in it, since the voice call
+// crosses both of its edges. The weights of 0 to 4 busy channels are 1, 1, 3/2, 7/6 and 25/24.
+const calls_file = """
+  type,start,duration
+  video,2027-01-04T10:00:00Z,1800
+  voice,2027-01-04T15:00:00Z,600
+  voice,2027-01-04T09:00:00Z,7200
+  video,2027-01-04T09:30:00Z,1800
+  """
+
+const hour_section = """
+  The busiest hour starts at 2027-01-04T09:30:00Z.
+  type   channels  seconds  erlangs  exactly
+  voice         1     3600   1.0000  1
+  video         2     3600   1.0000  1
+  """
+
+const smallest_section = """
+  The smallest link that meets every target has 4 channels.
+  type    refused  target  verdict
+  voice  18.2482%     20%  met
+  video  38.6861%     40%  met
+  """
+
+fn with_tool(scene: fn()) {
+  scenarios.run(
+    main,
+    autostart: false,
+    files: [("types", types_file), ("calls", calls_file)],
+    scene,
+  )
+}
+
+fn refused(exit_code: u8, message: Str) -> CommandResult {
+  CommandResult { exit_code, stderr: "blocking: {message}\n" }
+}
+
+test "sizes the link, from a file or from standard input" with scenarios {
+  with_tool(() => {
+    expected = CommandResult { stdout: "{hour_section}\n\n{smallest_section}\n" }
+    expect run_command("types calls") == expected
+    expect run_command("types -", input: calls_file) == expected
+  })
+}
+
+test "one bad record stops the run, and no report is printed" with scenarios {
+  with_tool(() => {
+    write_file("more", calls_file + "\nfax,2027-01-04T09:00:00Z,60\n")
+    expect run_command("types more")
+      == refused(1, `more: line 6: type "fax" isn't one of the call types`)
+    expect run_command("calls types")
+      == refused(1, "calls: line 1: the header has no column named channels")
+    write_file("binary", [0xff, 0xfe])
+    expect run_command("types binary") == refused(1, "binary: the text isn't UTF-8")
+  })
+}
+
+test "records with no traffic can't size a link" with scenarios {
+  with_tool(() => {
+    expect run_command("types -", input: "type,start,duration\n")
+      == refused(1, "there's no busiest hour, because no call lasts a second")
+  })
+}
+
+test "a missing file or operand exits with 2" with scenarios {
+  with_tool(() => {
+    expect run_command("types gone") == refused(2, `"gone": no such file or folder`)
+    expect run_command("types").exit_code == 2
+  })
+}

@@ -1,0 +1,44 @@
+// Lays out the results for a person to read.
+import time
+import unicode
+import ./fraction { Fraction }
+import ./link { Link }
+import ./plan { Plan }
+import ./records { CallType }
+import ./traffic { hour }
+
+pub fn busiest_hour(types: [CallType], sized: Plan) -> Text {
+  var rows: List<List<Text>> = [["type", "channels", "seconds", "erlangs", "exactly"]]
+  for i, load in sized.smallest.loads {
+    erlangs = Fraction(load.seconds, hour)
+    rows.push([
+      types[i].name,
+      "{load.width}",
+      "{load.seconds}",
+      erlangs.decimal(),
+      erlangs.lowest_terms(),
+    ])
+  }
+
+  start = time.Timestamp.of(Moment.from_seconds(sized.hour_start))
+  "The busiest hour starts at {start}.\n"
+    + unicode.format_table(rows, [:left, :right, :right, :right])
+}
+
+pub fn recommendation(types: [CallType], smallest: Link) -> Text {
+  "The smallest link that meets every target has {channels(smallest)}.\n"
+    + odds_table(types, smallest)
+}
+
+fn channels(shown: Link) -> Text { shown.capacity.with_noun("channel", "channels") }
+
+fn odds_table(types: [CallType], shown: Link) -> Text {
+  var rows: List<List<Text>> = [["type", "refused", "target", "verdict"]]
+  for call_type in types {
+    odds = shown.blocking(call_type.stream.width)
+    verdict = if odds.is_at_most(call_type.target) { "met" } else { "missed" }
+    rows.push([call_type.name, odds.percent(), call_type.target_as_written, verdict])
+  }
+
+  unicode.format_table(rows, [:left, :right, :right])
+}
