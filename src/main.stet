@@ -11,9 +11,12 @@ import ./report
 data Options {
   types: cli.File,        // CSV with the columns type, channels and target
   calls: cli.FileOrDash,  // CSV with the columns type, start and duration, or - for standard input
+  capacity: Size?,        // also judge a link of this many channels
 }
 
-Options is cli.Cli { types as "TYPES", calls as "CALLS" }
+Options is cli.Cli {
+  types as "TYPES", calls as "CALLS", capacity as "-c --capacity CHANNELS"
+}
 
 type BadInput { message: Text }
 
@@ -40,7 +43,7 @@ fn run(options: Options) -> Text {
     types.map(call_type => call_type.stream),
     types.map(call_type => call_type.target),
   ) else fail BadInput { message: "there's no busiest hour, because no call lasts a second" }
-  [report.busiest_hour(types, sized), report.recommendation(types, sized.smallest)].join("\n")
+  report.write(types, sized, options.capacity)
 }
 
 fn main() -> u8 {

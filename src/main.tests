@@ -73,3 +73,36 @@ test "a missing file or operand exits with 2" with scenarios {
     expect run_command("types").exit_code == 2
   })
 }
+
+test "judges the link that's asked about" with scenarios {
+  with_tool(() => {
+    too_small = """
+      A link of 3 channels doesn't meet every target.
+      type    refused  target  verdict
+      voice  25.0000%     20%  missed
+      video  57.1429%     40%  missed
+      """
+    expect run_command("types calls --capacity 3")
+      == CommandResult { stdout: "{hour_section}\n\n{too_small}\n\n{smallest_section}\n" }
+    expect run_command("types calls -c 4").stdout
+      .contains("A link of 4 channels meets every target.")
+    expect run_command("types calls -c 0").stdout.contains("voice  100.0000%     20%  missed")
+    expect run_command("types calls -c 99").stdout.contains("voice  <0.0001%     20%  met")
+    expect run_command("types calls -c -1").exit_code == 2
+  })
+}
+
+test "a link that's larger than the smallest may miss a target, and the report says why"
+    with scenarios {
+  with_tool(() => {
+    write_file("types", "type,channels,target\nvoice,1,1%\nvideo,6,60%\n")
+    write_file(
+      "calls",
+      "type,start,duration\nvoice,2027-01-04T09:00:00Z,360\nvideo,2027-01-04T09:00:00Z,3600\n",
+    )
+    output = run_command("types calls -c 12").stdout
+    expect output.contains("A link of 12 channels doesn't meet every target.")
+    expect output.contains("A smaller link does: this one lets in more wide calls")
+    expect output.contains("The smallest link that meets every target has 8 channels.")
+  })
+}

@@ -5,9 +5,18 @@ import ./fraction { Fraction }
 import ./link { Link }
 import ./plan { Plan }
 import ./records { CallType }
+import ./sizing
 import ./traffic { hour }
 
-pub fn busiest_hour(types: [CallType], sized: Plan) -> Text {
+// `capacity` is the size of the link that the user asked about, if any.
+pub fn write(types: [CallType], sized: Plan, capacity: Size?) -> Text {
+  var sections: List<Text> = [busiest_hour(types, sized)]
+  if capacity is some(asked) { sections.push(judgment(types, sized.smallest, asked)) }
+  sections.push(recommendation(types, sized.smallest))
+  sections.join("\n")
+}
+
+fn busiest_hour(types: [CallType], sized: Plan) -> Text {
   var rows: List<List<Text>> = [["type", "channels", "seconds", "erlangs", "exactly"]]
   for i, load in sized.smallest.loads {
     erlangs = Fraction(load.seconds, hour)
@@ -25,7 +34,19 @@ pub fn busiest_hour(types: [CallType], sized: Plan) -> Text {
     + unicode.format_table(rows, [:left, :right, :right, :right])
 }
 
-pub fn recommendation(types: [CallType], smallest: Link) -> Text {
+fn judgment(types: [CallType], smallest: Link, capacity: Size) -> Text {
+  asked = Link(smallest.loads, capacity)
+  is_enough = sizing.meets_all(asked, types.map(call_type => call_type.target))
+  verdict = if is_enough { "meets" } else { "doesn't meet" }
+  var section = "A link of {channels(asked)} {verdict} every target.\n" + odds_table(types, asked)
+  if not is_enough and capacity > smallest.capacity {
+    section += "A smaller link does: this one lets in more wide calls, which crowd out the others.\n"
+  }
+
+  section
+}
+
+fn recommendation(types: [CallType], smallest: Link) -> Text {
   "The smallest link that meets every target has {channels(smallest)}.\n"
     + odds_table(types, smallest)
 }
