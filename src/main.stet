@@ -12,6 +12,7 @@ data Options {
   types: cli.File,        // CSV with the columns type, channels and target
   calls: cli.FileOrDash,  // CSV with the columns type, start and duration, or - for standard input
   capacity: Size?,        // also judge a link of this many channels
+  exact: Bool,            // also print each chance as a fraction, which may be very long
 }
 
 Options is cli.Cli {
@@ -43,7 +44,7 @@ fn run(options: Options) -> Text {
     types.map(call_type => call_type.stream),
     types.map(call_type => call_type.target),
   ) else fail BadInput { message: "there's no busiest hour, because no call lasts a second" }
-  report.write(types, sized, options.capacity)
+  report.write(types, sized, options.capacity, options.exact)
 }
 
 fn main() -> u8 {

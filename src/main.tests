@@ -106,3 +106,21 @@ test "a link that's larger than the smallest may miss a target, and the report s
     expect output.contains("The smallest link that meets every target has 8 channels.")
   })
 }
+
+test "--exact adds each chance in lowest terms" with scenarios {
+  with_tool(() => {
+    odds = """
+      A link of 3 channels doesn't meet every target.
+      type    refused  target  verdict  refused exactly
+      voice  25.0000%     20%  missed   1/4
+      video  57.1429%     40%  missed   4/7
+
+      The smallest link that meets every target has 4 channels.
+      type    refused  target  verdict  refused exactly
+      voice  18.2482%     20%  met      25/137
+      video  38.6861%     40%  met      53/137
+      """
+    expect run_command("types calls -c 3 --exact")
+      == CommandResult { stdout: "{hour_section}\n\n{odds}\n" }
+  })
+}

@@ -9,10 +9,13 @@ import ./sizing
 import ./traffic { hour }
 
 // `capacity` is the size of the link that the user asked about, if any.
-pub fn write(types: [CallType], sized: Plan, capacity: Size?) -> Text {
+pub fn write(types: [CallType], sized: Plan, capacity: Size?, with_fractions: Bool) -> Text {
   var sections: List<Text> = [busiest_hour(types, sized)]
-  if capacity is some(asked) { sections.push(judgment(types, sized.smallest, asked)) }
-  sections.push(recommendation(types, sized.smallest))
+  if capacity is some(asked) {
+    sections.push(judgment(types, sized.smallest, asked, with_fractions))
+  }
+
+  sections.push(recommendation(types, sized.smallest, with_fractions))
   sections.join("\n")
 }
 
@@ -34,11 +37,12 @@ fn busiest_hour(types: [CallType], sized: Plan) -> Text {
     + unicode.format_table(rows, [:left, :right, :right, :right])
 }
 
-fn judgment(types: [CallType], smallest: Link, capacity: Size) -> Text {
+fn judgment(types: [CallType], smallest: Link, capacity: Size, with_fractions: Bool) -> Text {
   asked = Link(smallest.loads, capacity)
   is_enough = sizing.meets_all(asked, types.map(call_type => call_type.target))
   verdict = if is_enough { "meets" } else { "doesn't meet" }
-  var section = "A link of {channels(asked)} {verdict} every target.\n" + odds_table(types, asked)
+  var section = "A link of {channels(asked)} {verdict} every target.\n"
+    + odds_table(types, asked, with_fractions)
   if not is_enough and capacity > smallest.capacity {
     section += "A smaller link does: this one lets in more wide calls, which crowd out the others.\n"
   }
@@ -46,19 +50,22 @@ fn judgment(types: [CallType], smallest: Link, capacity: Size) -> Text {
   section
 }
 
-fn recommendation(types: [CallType], smallest: Link) -> Text {
+fn recommendation(types: [CallType], smallest: Link, with_fractions: Bool) -> Text {
   "The smallest link that meets every target has {channels(smallest)}.\n"
-    + odds_table(types, smallest)
+    + odds_table(types, smallest, with_fractions)
 }
 
 fn channels(shown: Link) -> Text { shown.capacity.with_noun("channel", "channels") }
 
-fn odds_table(types: [CallType], shown: Link) -> Text {
+fn odds_table(types: [CallType], shown: Link, with_fractions: Bool) -> Text {
   var rows: List<List<Text>> = [["type", "refused", "target", "verdict"]]
+  if with_fractions { rows[0].push("refused exactly") }
   for call_type in types {
     odds = shown.blocking(call_type.stream.width)
     verdict = if odds.is_at_most(call_type.target) { "met" } else { "missed" }
-    rows.push([call_type.name, odds.percent(), call_type.target_as_written, verdict])
+    var row: List<Text> = [call_type.name, odds.percent(), call_type.target_as_written, verdict]
+    if with_fractions { row.push(odds.lowest_terms()) }
+    rows.push(row)
   }
 
   unicode.format_table(rows, [:left, :right, :right])
