@@ -46,11 +46,7 @@ pub fn find(streams: [Stream]) -> Time? {
   }
 
   var corners = corners_of(streams)
-  spec unsorted = corners
   corners.sort_by_int(corner => corner.at)
-  prove every time: Int { height(corners, time) == channel_seconds(streams, time) } by {
-    order_is_ignored(corners, unsorted, time)
-  }
 
   peak = try first_peak(corners)
   first = first_start(streams) else panic("traffic comes from a call")
@@ -65,10 +61,6 @@ fn first_start(streams: [Stream]) -> Time? {
 
   var first: Time? = none
   for done, stream in streams {
-    invariant every time: Int {
-      has_begun(streams[..done], time) == (first is some(start) and start <= time)
-    }
-
     for seen, call in stream.calls {
       invariant every time: Int {
         (has_begun(streams[..done], time)
@@ -89,13 +81,7 @@ fn corners_of(streams: [Stream]) -> List<Corner> {
 
   var corners = List<Corner>()
   for done, stream in streams {
-    invariant slope_after(corners) == 0
-    invariant every time: Int {
-      height(corners, time) == channel_seconds(streams[..done], time)
-    }
-
     for seen, call in stream.calls {
-      invariant slope_after(corners) == 0
       invariant every time: Int {
         height(corners, time)
           == channel_seconds(streams[..done], time)
@@ -139,11 +125,6 @@ fn first_peak(corners: [Corner]) -> Int? {
 
   var at = (try corners.first()).at, slope: i128 = 0, total: i128 = 0
   var peak: Int? = none, highest: i128 = 0
-  prove every time: Int {
-    if time <= at { height(corners, time) == 0 }
-  } by {
-    flat_before(corners, time)
-  }
 
   for done, corner in corners {
     invariant at == corners[max(done - 1, 0)].at

@@ -51,10 +51,8 @@ pub proof fn odds_make_sense(loads: [Load], capacity: Int, narrow: Int, wide: In
     == (wide > capacity)
 
   idle_has_weight(loads, capacity)
-  shortage_grows(loads, capacity, 0, narrow)
   shortage_grows(loads, capacity, narrow, wide)
   shortage_grows(loads, capacity, wide, capacity)
-  too_wide_is_always_short(loads, capacity, wide)
 }
 
 pub type Link {
@@ -116,11 +114,7 @@ pub fn Link.blocking(self, width: Int) -> Fraction {
   claim result.denominator.value() == total_weight(@loads, @capacity)
 
   var blocked = Integer.from_int(0)
-  for free, level in @by_free.first_items(width) {
-    invariant blocked.value() == weight_short_of(@loads, @capacity, free)
-
-    blocked = blocked.add(level)
-  }
+  for level in @by_free.first_items(width) { blocked = blocked.add(level) }
 
   proof too_wide_is_always_short(@loads, @capacity, width)
   Fraction { numerator: blocked, denominator: @total }

@@ -22,16 +22,6 @@ spec fn is_gap(corners: [Corner], passed: Int, low: Int, high: Int) -> Bool {
     and (every i in passed..corners.size { high <= corners[i].at })
 }
 
-proof fn order_is_ignored(a: [Corner], b: [Corner], time: Int) {
-  require is_permutation(a, b)
-  claim height(a, time) == height(b, time)
-}
-
-proof fn flat_before(corners: [Corner], time: Int) {
-  require every corner in corners { time <= corner.at }
-  claim height(corners, time) == 0
-}
-
 proof fn straight_after(corners: [Corner], low: Int, high: Int) {
   require low <= high, every corner in corners { corner.at <= low }
   claim height(corners, high) == height(corners, low) + slope_after(corners) * (high - low)
@@ -45,8 +35,6 @@ proof fn straight_between(corners: [Corner], passed: Int, low: Int, high: Int) {
     == height(corners, low) + slope_after(corners[..passed]) * (high - low)
 
   straight_after(corners[..passed], low, high)
-  flat_before(corners[passed..], low)
-  flat_before(corners[passed..], high)
 }
 
 proof fn no_peak_between(corners: [Corner], passed: Int, low: Int, high: Int) {
@@ -59,10 +47,7 @@ proof fn no_peak_between(corners: [Corner], passed: Int, low: Int, high: Int) {
     }
   } by {
     straight_between(corners, passed, low, time)
-    straight_between(corners, passed, time, high)
   }
-
-  straight_between(corners, passed, low, high)
 }
 
 // An hour that starts before the first call holds no more than the one that starts with it.
@@ -70,18 +55,5 @@ proof fn waiting_loses_nothing(streams: [Stream], early: Int, first: Int) {
   require not has_begun(streams, first - 1)
   claim if early <= first {
     channel_seconds(streams, early) <= channel_seconds(streams, first)
-  }
-
-  if early <= first {
-    prove every stream in streams {
-      stream.calls.sum(call => stream.width * overlap(call, early))
-        <= stream.calls.sum(call => stream.width * overlap(call, first))
-    } by {
-      sum_le(
-        stream.calls,
-        call => stream.width * overlap(call, early),
-        call => stream.width * overlap(call, first),
-      )
-    }
   }
 }

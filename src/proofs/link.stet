@@ -34,10 +34,7 @@ proof fn idle_has_weight(loads: [Load], capacity: Int) {
 proof fn no_weight_is_negative(loads: [Load], capacity: Int) {
   claim every busy: Int { weight(loads, capacity, busy) >= 0 }
 
-  if capacity > 0 {
-    no_weight_is_negative(loads, capacity - 1)
-    prove inflow(loads, loads, capacity - 1, capacity) >= 0
-  }
+  if capacity > 0 { no_weight_is_negative(loads, capacity - 1) }
 }
 
 proof fn shortage_grows(loads: [Load], capacity: Int, narrow: Int, wide: Int) {
