@@ -20,3 +20,18 @@
    target is met.
 5. The recommended capacity meets every type's target at once, and no smaller one does.
 6. A record that can't be understood stops the run. It's never skipped or guessed at.
+
+## Other rules
+- Odds that equal a target meet it.
+- A target needs its % sign, since 0.5 could mean a half or 0.5%. It's above 0% and at most 100%.
+- A target of 100% asks for nothing, so if every type has one, the smallest link has 0 channels.
+- A listed type with no calls in the busy hour has no load, but its target still has to be met.
+- A link larger than the smallest can miss a target, since extra channels let in more wide calls. If
+  that's so of the link given by `--capacity`, the report says so.
+- Records in which no call lasts a second have no busiest hour, and are refused.
+- Identical records are separate calls, and a call of 0 seconds adds no load.
+- Files are UTF-8. Columns are found by name, in any order or case, and others are ignored. Spaces
+  around a cell are dropped. A type's name has to match in case, and can be listed only once.
+- The busiest hour is printed in UTC.
+- Decimals are rounded to four places, with a half going up. A chance that would round to 0% or 100%
+  without being so is printed as <0.0001% or >99.9999%.

@@ -1,0 +1,4 @@
+type,channels,target
+voice,1,1%
+conference,3,2%
+video,6,5%
