@@ -61,8 +61,17 @@ fn read_start(row: csv.Reader) -> Time {
   }
 
   (seconds, nanoseconds) = start.to_parts()
-  if nanoseconds != 0 { fail bad_cell(row, "start", "isn't on a whole second") }
+  if nanoseconds != 0 or has_fraction(cell(row, "start")) {
+    fail bad_cell(row, "start", "isn't on a whole second")
+  }
+
   seconds
+}
+
+// A Timestamp drops the digits after the ninth, so this looks at the text.
+fn has_fraction(timestamp: Str) -> Bool {
+  after_point = timestamp.cut('.').1 else return false
+  after_point.get(after_point.skip(0, "0")) is some(digit) and digit.is_digit()
 }
 
 fn read_count(row: csv.Reader, column: Str) -> Size {

@@ -75,6 +75,15 @@ test "a bad call is refused, with its line" {
   }
 }
 
+test "a fraction of a second is refused, however small, unless it's all zeros" {
+  (zeros, zone) = ("0".repeat(each(1, 8, 9, 10, 40)), each("Z", "+00:00"))
+  start = "1970-01-01T00:00:05.{zeros}{each("1", "90")}{zone}"
+  expect refusal(() => { _ = streams("type,start,duration\nvoice,{start},7") })
+    == BadRecord { line: 2, reason: "start \"{start}\" isn't on a whole second" }
+  expect streams("type,start,duration\nvoice,1970-01-01T00:00:05.{zeros}{zone},7")[0].calls
+    == [Call { start: 5, duration: 7 }]
+}
+
 test "a missing column is refused, even with no rows" {
   expect streams("type,start") fails BadRecord {
     line: 1,
