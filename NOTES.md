@@ -30,8 +30,12 @@
   that's so of the link given by `--capacity`, the report says so.
 - Records in which no call lasts a second have no busiest hour, and are refused.
 - Identical records are separate calls, and a call of 0 seconds adds no load.
-- Files are UTF-8. Columns are found by name, in any order or case, and others are ignored. Spaces
-  around a cell are dropped. A type's name has to match in case, and can be listed only once.
+- Files are UTF-8. Columns are found by name, in any order or case, and others are ignored, even
+  if they share a name. A column that's read can appear only once, even if both copies would agree.
+- Spaces around a cell are dropped, and empty lines are skipped. Every other row needs as many cells
+  as the header has.
+- A type's name has to match in case, and can be listed only once.
+- A start may have a fraction only if it's all zeros. A leap second counts as the second after it.
 - The busiest hour is printed in UTC.
 - Decimals are rounded to four places, with a half going up. A chance that would round to 0% or 100%
   without being so is printed as <0.0001% or >99.9999%.

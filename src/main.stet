@@ -3,8 +3,9 @@ import cli
 import io
 import system
 import ./plan
-import ./records { BadRecord, CallType }
+import ./records { CallType }
 import ./report
+import ./sheet { BadRecord }
 
 // Finds the busiest hour in call records, each call type's chance of being refused in it, and the
 // smallest link that meets every type's target.

@@ -1,3 +1,5 @@
+import ./sheet { BadRecord }
+
 const two_types = "type,channels,target\nvoice,1,1%\nvideo,6,2.5%\n"
 
 fn streams(calls: Str) -> List<Stream> {
@@ -67,6 +69,7 @@ test "a bad call is refused, with its line" {
       `duration "9999999999999999999" is too large`,
     ),
     ("voice,2027-01-04T09:00:00Z", "a row has a different number of cells than the header"),
+    ("voice,2027-01-04T09:00:00Z,1,500", "a row has a different number of cells than the header"),
     (`"voice,2027-01-04T09:00:00Z,5`, "a quote isn't closed"),
   ]
   for (row, reason) in cases {
@@ -91,4 +94,29 @@ test "a missing column is refused, even with no rows" {
   }
 
   expect read_types("") fails BadRecord { line: 1, reason: "the header has no column named type" }
+}
+
+test "other columns are ignored, even if they share a name" {
+  others = each("x,x", "x, X", ",")
+  expect streams("type,start,duration,{others}\nvoice,1970-01-01T00:00:05Z,7,1,2")[0].calls
+    == [Call { start: 5, duration: 7 }]
+  expect read_types("{others},type,channels,target\n1,2,voice,3,1%")[0].stream.width == 3
+}
+
+test "a column that's read can't be repeated, however it's spelled" {
+  again = each("duration", "Duration", " duration ", `"duration"`)
+  expect streams("\ntype,start,duration,{again}\nvoice,1970-01-01T00:00:05Z,7,7") fails BadRecord {
+    line: 2,
+    reason: "the header has more than one column named duration",
+  }
+
+  expect read_types("target,type,channels,target") fails BadRecord {
+    line: 1,
+    reason: "the header has more than one column named target",
+  }
+}
+
+test "a leap second counts as the second after it" {
+  expect streams("type,start,duration\nvoice,2016-12-31T23:59:60Z,7")
+    == streams("type,start,duration\nvoice,2017-01-01T00:00:00Z,7")
 }
