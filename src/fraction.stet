@@ -1,6 +1,8 @@
 // Exact fractions of any size, which are never negative.
 import big { Integer }
 
+part proofs/fraction
+
 pub data Fraction { numerator: Integer, denominator: Integer }
   where numerator.sign() >= 0 and denominator.sign() > 0
 
@@ -39,11 +41,40 @@ pub fn Fraction.percent(self) -> Text {
   "{rounded}%"
 }
 
+// The digits of a percentage, before its point and after it.
+pub spec fn percent_digits(text: [u8]) -> ([u8], [u8]) {
+  number = text[..max(text.size - 1, 0)]
+  point = number.find('.') else return (number, [])
+  (number[..point], number[point + 1..])
+}
+
+// A percentage is some digits, with at most one point among them, and then a % sign.
+pub spec fn is_percent(text: [u8]) -> Bool {
+  (whole, places) = percent_digits(text)
+  text.ends_with("%")
+    and whole.size + places.size > 0
+    and (every c in whole { '0' <= c <= '9' })
+    and (every c in places { '0' <= c <= '9' })
+}
+
+// What a percentage stands for, as a numerator and a denominator.
+pub spec fn percent_value(text: [u8]) -> (Int, Int) {
+  (whole, places) = percent_digits(text)
+  scale = big.power(10, places.size)
+  (value_of_digits(whole, 10) * scale + value_of_digits(places, 10), 100 * scale)
+}
+
 // Reads a percentage such as "2%" or "0.05%", with no rounding.
 pub fn parse_percent(text: Str) -> Fraction? {
+  claim (result is not none) == is_percent(text)
+  claim if result is some(chance) {
+    (chance.numerator.value(), chance.denominator.value()) == percent_value(text)
+  }
+
   (whole, after_point) = (try text.strip_suffix("%")).cut('.')
   places = after_point else ""
   digits = try big.Nat.parse_decimal("{whole}{places}", max_digits: text.size)
+  proof digits_join(whole, places)
   Fraction {
     numerator: digits.to_integer(),
     denominator: Integer.from_int(10).pow(places.size + 2),

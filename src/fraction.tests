@@ -32,3 +32,10 @@ test "a percentage is read exactly" {
 test "anything else isn't a percentage" {
   expect parse_percent(each("", "%", ".%", "0.01", "-1%", "1.2.3%", "1e3%", "1,5%", "1%%")) is none
 }
+
+test "a percentage means the same with more zeros at either end" (whole: u8, places: u16) {
+  (before, after) = ("0".repeat(each(0, 30)), "0".repeat(each(0, 30)))
+  chance = parse_percent("{before}{whole}.{places.zero_pad(5)}{after}%") else panic("it's valid")
+  expected = Fraction(Int(whole) * 100_000 + places, 10_000_000)
+  expect chance.is_at_most(expected) and expected.is_at_most(chance)
+}
