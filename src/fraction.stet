@@ -27,18 +27,58 @@ pub fn Fraction.lowest_terms(self) -> Text {
   if bottom.to_int() == 1 { "{top}" } else { "{top}/{bottom}" }
 }
 
+// `numerator / denominator` to four decimal places, with a half going up.
+pub spec fn four_places(numerator: Int, denominator: Int) -> [u8] {
+  if denominator <= 0 { return [] }
+  units = (2 * 10_000 * numerator + denominator) / (2 * denominator)
+  signed_decimal(units / 10_000) + "." + zero_padded(units % 10_000, 4)
+}
+
+// The same as a percentage, unless that would make a chance look impossible or certain.
+pub spec fn as_percent(numerator: Int, denominator: Int) -> [u8] {
+  if 0 < 2_000_000 * numerator < denominator { return "<0.0001%" }
+  if 0 < 2_000_000 * (denominator - numerator) <= denominator { return ">99.9999%" }
+  four_places(100 * numerator, denominator) + "%"
+}
+
 // Writes the fraction rounded to four decimal places.
 pub fn Fraction.decimal(self) -> Text {
-  digits = divide(@numerator.mul_int(10_000), @denominator).decimal().pad_start(5, '0')
-  "{digits[..digits.size - 4]}.{digits[digits.size - 4..]}"
+  claim result == four_places(@numerator.value(), @denominator.value())
+
+  with_point(@scaled(10_000))
 }
 
 // Writes a chance as a rounded percentage. One that's merely close to 0% or 100% says so.
 pub fn Fraction.percent(self) -> Text {
-  rounded = Fraction { ..self, numerator: @numerator.mul_int(100) }.decimal()
-  if rounded == "0.0000" and not @numerator.is_zero() { return "<0.0001%" }
-  if rounded == "100.0000" and @numerator.compare(@denominator) < 0 { return ">99.9999%" }
-  "{rounded}%"
+  claim result == as_percent(@numerator.value(), @denominator.value())
+
+  millionths = @scaled(1_000_000)
+  proof rounds_to_the_ends(@numerator.value(), @denominator.value(), millionths.value())
+  if millionths.is_zero() and not @numerator.is_zero() { return "<0.0001%" }
+  if millionths.to_int() == 1_000_000 and @numerator.compare(@denominator) < 0 {
+    return ">99.9999%"
+  }
+
+  "{with_point(millionths)}%"
+}
+
+// Returns the fraction times `scale`, rounded to a whole number.
+fn Fraction.scaled(self, scale: Size) -> Integer {
+  claim result.value()
+    == (2 * scale * @numerator.value() + @denominator.value()) / (2 * @denominator.value())
+
+  divide(@numerator.mul_int(scale), @denominator)
+}
+
+// Writes a count of ten-thousandths as a decimal.
+fn with_point(units: Integer) -> Text {
+  proved require units.value() >= 0
+  claim result
+    == signed_decimal(units.value() / 10_000) + "." + zero_padded(units.value() % 10_000, 4)
+
+  parts = units.div_rem_floor(Integer.from_int(10_000)) else panic("10,000 isn't zero")
+  places = parts.remainder.to_int() else panic("it's under 10,000")
+  "{parts.quotient.decimal()}.{places.zero_pad(4)}"
 }
 
 // The digits of a percentage, before its point and after it.

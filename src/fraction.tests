@@ -39,3 +39,21 @@ test "a percentage means the same with more zeros at either end" (whole: u8, pla
   expected = Fraction(Int(whole) * 100_000 + places, 10_000_000)
   expect chance.is_at_most(expected) and expected.is_at_most(chance)
 }
+
+test "the edges of what rounds to 0% and 100%" {
+  expect Fraction(1, 2_000_001).percent() == "<0.0001%"
+  expect Fraction(1, 2_000_000).percent() == "0.0001%"
+  expect Fraction(1_999_998, 1_999_999).percent() == "99.9999%"
+  expect Fraction(1_999_999, 2_000_000).percent() == ">99.9999%"
+}
+
+test "a chance that's written and read back is off by at most half a place" (
+  refused: u16,
+  carried: u16,
+) {
+  all = Int(refused) + carried + 1
+  shown = parse_percent(Fraction(refused, all).percent()) else panic("it isn't near 0% or 100%")
+  expect shown.denominator.to_int() == 1_000_000
+  error = (shown.numerator.to_int() else panic("it's small")) * all - Int(refused) * 1_000_000
+  expect -all < 2 * error <= all
+}

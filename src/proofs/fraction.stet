@@ -7,3 +7,11 @@ proof fn digits_join(high: [u8], low: [u8]) {
 
   if low.size > 0 { digits_join(high, low[..low.size - 1]) }
 }
+
+proof fn rounds_to_the_ends(numerator: Int, denominator: Int, millionths: Int) {
+  require numerator >= 0, denominator > 0
+  require millionths == (2_000_000 * numerator + denominator) / (2 * denominator)
+  claim (millionths == 0) == (2_000_000 * numerator < denominator)
+  claim (millionths == 1_000_000 and numerator < denominator)
+    == (0 < 2_000_000 * (denominator - numerator) <= denominator)
+}
