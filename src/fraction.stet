@@ -20,11 +20,37 @@ pub fn Fraction.is_at_most(self, other: Fraction) -> Bool {
   @numerator.mul(other.denominator).compare(other.numerator.mul(@denominator)) <= 0
 }
 
+// Whether the text is a whole number or a fraction with this value. It needn't be in lowest terms.
+pub spec fn spells_fraction(text: [u8], numerator: Int, denominator: Int) -> Bool {
+  any top: Integer {
+    any bottom: Integer {
+      bottom.value() > 0
+        and top.value() * denominator == numerator * bottom.value()
+        and text == fraction_text(top.value(), bottom.value())
+    }
+  }
+}
+
+pub spec fn fraction_text(top: Int, bottom: Int) -> [u8] {
+  if bottom == 1 { signed_decimal(top) } else { signed_decimal(top) + "/" + signed_decimal(bottom) }
+}
+
 // Writes the fraction as "3/4", or as "3" if it's whole.
 pub fn Fraction.lowest_terms(self) -> Text {
+  claim spells_fraction(result, @numerator.value(), @denominator.value())
+
   common = @numerator.magnitude.gcd(@denominator.magnitude).to_integer()
-  (top, bottom) = (divide(@numerator, common), divide(@denominator, common))
-  if bottom.to_int() == 1 { "{top}" } else { "{top}/{bottom}" }
+  (top, bottom) = (divide_exactly(@numerator, common), divide_exactly(@denominator, common))
+  if bottom.to_int() == 1 { top.decimal() } else { "{top.decimal()}/{bottom.decimal()}" }
+}
+
+// The library's `gcd` isn't proved, so this checks that what it found is a factor.
+fn divide_exactly(dividend: Integer, factor: Integer) -> Integer {
+  claim result.value() * factor.value() == dividend.value()
+
+  parts = dividend.div_rem_floor(factor) else panic("a denominator's factor isn't zero")
+  if not parts.remainder.is_zero() { panic("a common factor leaves no remainder") }
+  parts.quotient
 }
 
 // `numerator / denominator` to four decimal places, with a half going up.
@@ -67,7 +93,8 @@ fn Fraction.scaled(self, scale: Size) -> Integer {
   claim result.value()
     == (2 * scale * @numerator.value() + @denominator.value()) / (2 * @denominator.value())
 
-  divide(@numerator.mul_int(scale), @denominator)
+  @numerator.mul_int(scale).div_rounded(@denominator, :half_up)
+    else panic("a denominator isn't zero")
 }
 
 // Writes a count of ten-thousandths as a decimal.
@@ -119,8 +146,4 @@ pub fn parse_percent(text: Str) -> Fraction? {
     numerator: digits.to_integer(),
     denominator: Integer.from_int(10).pow(places.size + 2),
   }
-}
-
-fn divide(dividend: Integer, divisor: Integer) -> Integer {
-  dividend.div_rounded(divisor, :half_up) else panic("a denominator and its factors aren't zero")
 }

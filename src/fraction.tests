@@ -9,6 +9,30 @@ test "lowest terms" {
   expect Fraction(0, 3600).lowest_terms() == "0"
 }
 
+test "lowest terms agree with trying every factor, however large the common one is" (
+  numerator: u8,
+  below: u8,
+  common: u32,
+) {
+  var top = Int(numerator), bottom = Int(below) + 1
+  factor = Integer.from_int(Int(common) + 1).pow(each(0, 1, 5, 100))
+  large = Fraction { numerator: factor.mul_int(top), denominator: factor.mul_int(bottom) }
+  for trial in 2..=256 {
+    while top % trial == 0 and bottom % trial == 0 { (top, bottom) = (top / trial, bottom / trial) }
+  }
+
+  expect large.lowest_terms() == if bottom == 1 { "{top}" } else { "{top}/{bottom}" }
+}
+
+// Neighboring Fibonacci numbers share no factor, and are the slowest case for Euclid's algorithm.
+test "lowest terms that are themselves large" {
+  var top = Integer.from_int(1), bottom = Integer.from_int(2)
+  for _ in 0..each(90, 200, 3000) { (top, bottom) = (bottom, top.add(bottom)) }
+  factor = Integer.from_int(3600).pow(each(0, 1, 200))
+  expect Fraction { numerator: top.mul(factor), denominator: bottom.mul(factor) }.lowest_terms()
+    == "{top}/{bottom}"
+}
+
 test "decimals round to the nearest, and a half goes up" {
   expect Fraction(100, 3).decimal() == "33.3333"
   expect Fraction(2, 3).decimal() == "0.6667"
