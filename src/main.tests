@@ -107,6 +107,16 @@ test "a link that's larger than the smallest may miss a target, and the report s
   })
 }
 
+test "of two tied hours, the earlier is sized, whichever is listed first" with scenarios {
+  with_tool(() => {
+    (early, late) = ("voice,2027-01-04T09:00:00Z,3600", "video,2027-01-04T15:00:00Z,1800")
+    rows = each("{early}\n{late}", "{late}\n{early}")
+    output = run_command("types -", input: "type,start,duration\n{rows}").stdout
+    expect output.starts_with("The busiest hour starts at 2027-01-04T09:00:00Z.")
+    expect output.contains("The smallest link that meets every target has 3 channels.")
+  })
+}
+
 test "--exact adds each chance in lowest terms" with scenarios {
   with_tool(() => {
     odds = """
