@@ -41,11 +41,9 @@ fn read_records(options: Options) -> List<CallType> {
 
 fn run(options: Options) -> Text {
   types = read_records(options)
-  sized = plan.make(
-    types.map(call_type => call_type.stream),
-    types.map(call_type => call_type.target),
-  ) else fail BadInput { message: "there's no busiest hour, because no call lasts a second" }
-  report.write(types, sized, options.capacity, options.exact)
+  sized = plan.make(types, options.capacity)
+    else fail BadInput { message: "there's no busiest hour, because no call lasts a second" }
+  report.write(types, sized, options.exact)
 }
 
 fn main() -> u8 {

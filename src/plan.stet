@@ -1,11 +1,14 @@
-// Sizes the link for the busiest hour of the records.
+// Sizes the link for the busiest hour of the records, and weighs the one that the user asked about.
 import ./busy_hour { channel_seconds, has_begun }
 import ./link { Link }
-import ./sizing { is_enough }
+import ./records { CallType }
+import ./sizing { is_within }
 import ./traffic { Load, Stream, Time, overlap }
 
-// The link has one load for each call type, in the same order.
-pub data Plan { hour_start: Time, smallest: Link }
+// Each link has one load for each call type, in the same order.
+pub data Plan { hour_start: Time, smallest: Link, asked: Link? }
+
+pub spec fn streams_of(types: [CallType]) -> [Stream] { types.map(call_type => call_type.stream) }
 
 // No hour is busier, and a tie goes to the earliest hour that doesn't start before the first call.
 pub spec fn is_busiest_hour(streams: [Stream], hour_start: Int) -> Bool {
@@ -18,28 +21,48 @@ pub spec fn is_busiest_hour(streams: [Stream], hour_start: Int) -> Bool {
     }
 }
 
-spec fn are_loads_of(loads: [Load], streams: [Stream], hour_start: Int) -> Bool {
-  loads.size == streams.size and every i in 0..loads.size {
-    loads[i].width == streams[i].width
-      and loads[i].seconds == streams[i].calls.sum(call => overlap(call, hour_start))
+// Each type's load has that type's width, and the seconds of that type's calls.
+pub spec fn are_loads_of(loads: [Load], types: [CallType], hour_start: Int) -> Bool {
+  loads.size == types.size and every i in 0..types.size {
+    loads[i].width == types[i].stream.width
+      and loads[i].seconds == types[i].stream.calls.sum(call => overlap(call, hour_start))
   }
 }
 
-// Returns none if no call lasts a second.
-pub fn make(streams: [Stream], targets: [sizing.Target]) -> Plan? {
-  require targets.size == streams.size
+// Whether the odds for each type's own width are within its own target.
+pub spec fn serves_all(types: [CallType], loads: [Load], capacity: Int) -> Bool {
+  every call_type in types {
+    is_within(loads, capacity, call_type.stream.width, call_type.target)
+  }
+}
+
+pub spec fn is_plan_for(plan: Plan, types: [CallType], capacity: Size?) -> Bool {
+  loads = plan.smallest.loads
+  is_busiest_hour(streams_of(types), plan.hour_start)
+    and are_loads_of(loads, types, plan.hour_start)
+    and serves_all(types, loads, plan.smallest.capacity)
+    and (every smaller in 0..plan.smallest.capacity { not serves_all(types, loads, smaller) })
+    and if plan.asked is some(asked) {
+      asked.loads == loads and capacity == asked.capacity
+    } else {
+      capacity is none
+    }
+}
+
+// `capacity` is the size of the link that the user asked about. Returns none if no call lasts a
+// second.
+pub fn make(types: [CallType], capacity: Size?) -> Plan? {
   claim if result is some(plan) {
-    is_busiest_hour(streams, plan.hour_start)
-      and are_loads_of(plan.smallest.loads, streams, plan.hour_start)
-      and is_enough(plan.smallest.loads, targets, plan.smallest.capacity)
-      and every smaller in 0..plan.smallest.capacity {
-        not is_enough(plan.smallest.loads, targets, smaller)
-      }
+    is_plan_for(plan, types, capacity)
   } else {
-    every other: Int { channel_seconds(streams, other) <= 0 }
+    every other: Int { channel_seconds(streams_of(types), other) <= 0 }
   }
 
-  hour_start = try busy_hour.find(streams)
-  loads = streams.map(stream => stream.load(hour_start))
-  Plan { hour_start, smallest: sizing.smallest_link(loads, targets) }
+  hour_start = try busy_hour.find(types.map(call_type => call_type.stream))
+  loads = types.map(call_type => call_type.stream.load(hour_start))
+  Plan {
+    hour_start,
+    smallest: sizing.smallest_link(loads, types.map(call_type => call_type.target)),
+    asked: capacity.map(size => Link(loads, size)),
+  }
 }

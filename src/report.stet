@@ -8,10 +8,9 @@ import ./records { CallType }
 import ./sizing
 import ./traffic { hour }
 
-// `capacity` is the size of the link that the user asked about, if any.
-pub fn write(types: [CallType], sized: Plan, capacity: Size?, with_fractions: Bool) -> Text {
+pub fn write(types: [CallType], sized: Plan, with_fractions: Bool) -> Text {
   var sections: List<Text> = [busiest_hour(types, sized)]
-  if capacity is some(asked) {
+  if sized.asked is some(asked) {
     sections.push(judgment(types, sized.smallest, asked, with_fractions))
   }
 
@@ -37,13 +36,12 @@ fn busiest_hour(types: [CallType], sized: Plan) -> Text {
     + unicode.format_table(rows, [:left, :right, :right, :right])
 }
 
-fn judgment(types: [CallType], smallest: Link, capacity: Size, with_fractions: Bool) -> Text {
-  asked = Link(smallest.loads, capacity)
+fn judgment(types: [CallType], smallest: Link, asked: Link, with_fractions: Bool) -> Text {
   is_enough = sizing.meets_all(asked, types.map(call_type => call_type.target))
   verdict = if is_enough { "meets" } else { "doesn't meet" }
   var section = "A link of {channels(asked)} {verdict} every target.\n"
     + odds_table(types, asked, with_fractions)
-  if not is_enough and capacity > smallest.capacity {
+  if not is_enough and asked.capacity > smallest.capacity {
     section += "A smaller link does: this one lets in more wide calls, which crowd out the others.\n"
   }
 
