@@ -43,7 +43,7 @@ fn run(options: Options) -> Text {
   types = read_records(options)
   sized = plan.make(types, options.capacity)
     else fail BadInput { message: "there's no busiest hour, because no call lasts a second" }
-  report.write(types, sized, options.exact)
+  report.make(types, sized, options.exact).text()
 }
 
 fn main() -> u8 {

@@ -117,6 +117,19 @@ test "of two tied hours, the earlier is sized, whichever is listed first" with s
   })
 }
 
+// One erlang on two channels is refused exactly one time in five.
+test "a verdict comes from the exact odds, and not from the rounded ones" with scenarios {
+  with_tool(() => {
+    write_file("calls", "type,start,duration\nvoice,2027-01-04T09:00:00Z,3600\n")
+    (target, link_verdict, verdict) =
+      each(("20%", "meets", "met"), ("19.999999999999999999999%", "doesn't meet", "missed"))
+    write_file("types", "type,channels,target\nvoice,1,{target}\n")
+    lines = run_command("types calls -c 2").stdout.lines()
+    expect lines[4] == "A link of 2 channels {link_verdict} every target."
+    expect lines[6].words().list() == ["voice", "20.0000%", target, verdict]
+  })
+}
+
 test "--exact adds each chance in lowest terms" with scenarios {
   with_tool(() => {
     odds = """

@@ -1,0 +1,92 @@
+// What each heading and cell of a report has to say, in terms of the recurrence's exact weights.
+part of report
+
+pub spec fn has_widths_of(shown: Link, types: [CallType]) -> Bool {
+  shown.loads.size == types.size
+    and every i in 0..types.size { shown.loads[i].width == types[i].stream.width }
+}
+
+spec fn shows_hour(section: Section, types: [CallType], sized: Plan) -> Bool {
+  start = time.timestamp_text(sized.hour_start, "", 0)
+  section.heading == "The busiest hour starts at " + start + ".\n"
+    and shows_loads(section.rows, types, sized.smallest.loads)
+    and section.footer == ""
+}
+
+spec fn shows_loads(rows: [List<Text>], types: [CallType], loads: [Load]) -> Bool {
+  rows.size == loads.size + 1
+    and loads.size <= types.size
+    and rows[0] == ["type", "channels", "seconds", "erlangs", "exactly"]
+    and every i in 0..loads.size { is_load_row(rows[i + 1], types[i].name, loads[i]) }
+}
+
+spec fn is_load_row(row: [Text], name: Str, load: Load) -> Bool {
+  row.size == 5
+    and row[0] == name
+    and row[1] == signed_decimal(load.width)
+    and row[2] == signed_decimal(load.seconds)
+    and row[3] == four_places(load.seconds, 3600)
+    and spells_fraction(row[4], load.seconds, 3600)
+}
+
+spec fn shows_judgment(
+  section: Section,
+  types: [CallType],
+  asked: Link,
+  smallest: Int,
+  with_fractions: Bool,
+) -> Bool {
+  subject = "A link of " + in_channels(asked.capacity)
+  shows_odds(section.rows, types, asked, with_fractions)
+    and if serves_all(types, asked.loads, asked.capacity) {
+      section.heading == subject + " meets every target.\n" and section.footer == ""
+    } else {
+      section.heading == subject + " doesn't meet every target.\n"
+        and section.footer == if asked.capacity > smallest { smaller_link_does } else { "" }
+    }
+}
+
+spec fn shows_recommendation(
+  section: Section,
+  types: [CallType],
+  smallest: Link,
+  with_fractions: Bool,
+) -> Bool {
+  section.heading
+      == "The smallest link that meets every target has " + in_channels(smallest.capacity) + ".\n"
+    and shows_odds(section.rows, types, smallest, with_fractions)
+    and section.footer == ""
+}
+
+spec fn in_channels(count: Int) -> [u8] {
+  decimal_with_commas(count) + if count == 1 { " channel" } else { " channels" }
+}
+
+spec fn shows_odds(
+  rows: [List<Text>],
+  types: [CallType],
+  shown: Link,
+  with_fractions: Bool,
+) -> Bool {
+  rows.size == types.size + 1
+    and (if with_fractions {
+      rows[0] == ["type", "refused", "target", "verdict", "refused exactly"]
+    } else {
+      rows[0] == ["type", "refused", "target", "verdict"]
+    })
+    and every i in 0..types.size { is_odds_row(rows[i + 1], types[i], shown, with_fractions) }
+}
+
+// The verdict comes from the exact odds, and not from the rounded ones beside it.
+spec fn is_odds_row(row: [Text], call_type: CallType, shown: Link, with_fractions: Bool) -> Bool {
+  width = call_type.stream.width
+  refused = weight_short_of(shown.loads, shown.capacity, width)
+  total = total_weight(shown.loads, shown.capacity)
+  is_met = is_within(shown.loads, shown.capacity, width, call_type.target)
+  row.size == (if with_fractions { 5 } else { 4 })
+    and row[0] == call_type.name
+    and row[1] == as_percent(refused, total)
+    and row[2] == call_type.target_as_written
+    and row[3] == (if is_met { "met" } else { "missed" })
+    and (not with_fractions or spells_fraction(row[4], refused, total))
+}
