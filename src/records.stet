@@ -1,27 +1,35 @@
 // Reads the two CSV files: the call types, and the calls.
 import time
-import ./fraction
-import ./sheet { Sheet }
+import ./fraction { is_percent, percent_value }
+import ./sheet { Row, Sheet, is_sheet, rows_in }
 import ./sizing { Target }
 import ./traffic { Call, Stream, Time, Width }
+
+part proofs/records
 
 pub data CallType { name: Text, target: Target, target_as_written: Text, stream: Stream }
 
 // Returns the types in the file's order, with no calls yet.
 pub fn read_types(text: Str) -> List<CallType> {
+  claim succeeds == is_types_file(text)
+  claim if succeeds { are_types_in(result, rows_in(text)) }
+  claim if succeeds {
+    every call_type in result { call_type.stream.calls.size == 0 }
+  }
+
   var types = List<CallType>()
   var row = sheet.open(text, ["type", "channels", "target"])
+  spec rows = rows_in(text)
   while row.next() {
+    invariant row.is_ready() and types.size <= rows.size and row.rows_left() == rows[types.size..]
+    invariant is_sheet(text, ["type", "channels", "target"]) == row.is_rest_valid()
+    invariant are_types_in(types, rows[..types.size]) and are_type_rows(rows[..types.size])
+    invariant every call_type in types { call_type.stream.calls.size == 0 }
+
+    prove row.current() == rows[types.size]
     name = row.cell("type")
-    if name.is_empty() { fail row.bad_cell("type", "is blank") }
     if types.any(earlier => earlier.name == name) { fail row.bad_cell("type", "is listed twice") }
-    stream = Stream { width: read_width(row) }
-    types.push(CallType {
-      name,
-      target: read_target(row),
-      target_as_written: row.cell("target"),
-      stream,
-    })
+    types.push(read_type(row))
   }
 
   types
@@ -41,11 +49,29 @@ pub fn read_calls(text: Str, edit types: [CallType]) {
   }
 }
 
+fn read_type(row: Sheet) -> CallType {
+  claim succeeds == is_type_row(row.current())
+  claim if succeeds {
+    is_type_in(result, row.current()) and result.stream.calls.size == 0
+  }
+
+  name = row.cell("type")
+  if name.is_empty() { fail row.bad_cell("type", "is blank") }
+  stream = Stream { width: read_width(row) }
+  CallType { name, target: read_target(row), target_as_written: row.cell("target"), stream }
+}
+
 fn read_width(row: Sheet) -> Width {
   Width.of(read_count(row, "channels")) else fail row.bad_cell("channels", "has to be at least 1")
 }
 
 fn read_target(row: Sheet) -> Target {
+  claim succeeds == is_target(row.current().cell("target"))
+  claim if succeeds {
+    (result.numerator.value(), result.denominator.value())
+      == percent_value(row.current().cell("target"))
+  }
+
   chance = fraction.parse_percent(row.cell("target"))
     else fail row.bad_cell("target", "isn't a percentage, such as 1% or 0.5%")
   if not chance.is_at_most(fraction.Fraction(1, 1)) { fail row.bad_cell("target", "is above 100%") }
@@ -73,6 +99,9 @@ fn has_fraction(timestamp: Str) -> Bool {
 }
 
 fn read_count(row: Sheet, column: Str) -> Size {
+  claim succeeds == is_count(row.current().cell(column), 0)
+  claim if succeeds { parsed_int(row.current().cell(column)) == result }
+
   number = row.cell(column).parse_int() catch e {
     complaint = if e is :too_large { "is too large" } else { "isn't a whole number" }
     fail row.bad_cell(column, complaint)
