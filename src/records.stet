@@ -37,8 +37,23 @@ pub fn read_types(text: Str) -> List<CallType> {
 
 // Adds each call to its type's stream.
 pub fn read_calls(text: Str, edit types: [CallType]) {
+  proved require have_distinct_names(types)
+  proved require every call_type in types { call_type.stream.calls.size == 0 }
+  claim succeeds == is_calls_file(text, old types)
+  claim if succeeds {
+    differ_only_in_calls(types, old types) and are_calls_in(types, rows_in(text))
+  }
+
   var row = sheet.open(text, ["type", "start", "duration"])
+  spec rows = rows_in(text)
+  spec var done = 0
   while row.next() {
+    invariant row.is_ready() and 0 <= done <= rows.size and row.rows_left() == rows[done..]
+    invariant is_sheet(text, ["type", "start", "duration"]) == row.is_rest_valid()
+    invariant every earlier in rows[..done] { is_call_row(earlier, old types) }
+    invariant differ_only_in_calls(types, old types) and are_calls_in(types, rows[..done])
+
+    prove row.current() == rows[done]
     name = row.cell("type")
     edit call_type = types.first_where(listed => listed.name == name)
       else fail row.bad_cell("type", "isn't one of the call types")
@@ -46,6 +61,8 @@ pub fn read_calls(text: Str, edit types: [CallType]) {
       start: read_start(row),
       duration: read_count(row, "duration"),
     })
+
+    spec done += 1
   }
 }
 
@@ -80,6 +97,9 @@ fn read_target(row: Sheet) -> Target {
 }
 
 fn read_start(row: Sheet) -> Time {
+  claim succeeds == is_start(row.current().cell("start"))
+  claim if succeeds { result == timing_in(row.current()).0 }
+
   start = time.Timestamp.parse(row.cell("start")) catch _ {
     fail row.bad_cell("start", "isn't a time with a zone, such as 2027-01-04T09:30:00Z")
   }
@@ -94,6 +114,8 @@ fn read_start(row: Sheet) -> Time {
 
 // A Timestamp drops the digits after the ninth, so this looks at the text.
 fn has_fraction(timestamp: Str) -> Bool {
+  claim result == not is_on_whole_second(timestamp)
+
   after_point = timestamp.cut('.').1 else return false
   after_point.get(after_point.skip(0, "0")) is some(digit) and digit.is_digit()
 }

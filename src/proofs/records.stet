@@ -38,3 +38,59 @@ spec fn is_type_in(call_type: CallType, row: Row) -> Bool {
     and (call_type.target.numerator.value(), call_type.target.denominator.value())
       == percent_value(row.cell("target"))
 }
+
+pub spec fn have_distinct_names(types: [CallType]) -> Bool {
+  every i in 0..types.size {
+    every j in 0..i { types[j].name != types[i].name }
+  }
+}
+
+pub spec fn is_calls_file(text: [u8], types: [CallType]) -> Bool {
+  is_sheet(text, ["type", "start", "duration"])
+    and every row in rows_in(text) { is_call_row(row, types) }
+}
+
+spec fn is_call_row(row: Row, types: [CallType]) -> Bool {
+  (any call_type in types { call_type.name == row.cell("type") })
+    and is_start(row.cell("start"))
+    and is_count(row.cell("duration"), 0)
+}
+
+spec fn is_start(text: [u8]) -> Bool {
+  time.is_valid_timestamp(text)
+    and time.parsed_timestamp(text) is some((_, 0, _))
+    and is_on_whole_second(text)
+}
+
+// The digits that follow the point are all zeros, however many there are.
+spec fn is_on_whole_second(timestamp: [u8]) -> Bool {
+  after_point = timestamp.cut('.').1 else return true
+  every i in 0..after_point.size {
+    if (every j in 0..=i { '0' <= after_point[j] <= '9' }) { after_point[i] == '0' }
+  }
+}
+
+// A valid row's start and duration.
+spec fn timing_in(row: Row) -> (Int, Int) {
+  (start, _, _) = time.parsed_timestamp(row.cell("start")) else (0, 0, 0)
+  (start, parsed_int(row.cell("duration")) else 0)
+}
+
+// Each type has one call for each row that names it, and no others.
+pub spec fn are_calls_in(types: [CallType], rows: [Row]) -> Bool {
+  every call_type in types {
+    call_type.stream.calls.map(call => timing_of(call))
+      == rows.filter(row => row.cell("type") == call_type.name).map(row => timing_in(row))
+  }
+}
+
+spec fn timing_of(call: Call) -> (Int, Int) { (call.start, call.duration) }
+
+pub spec fn differ_only_in_calls(types: [CallType], before: [CallType]) -> Bool {
+  types.size == before.size and every i in 0..types.size {
+    types[i].name == before[i].name
+      and types[i].target == before[i].target
+      and types[i].target_as_written == before[i].target_as_written
+      and types[i].stream.width == before[i].stream.width
+  }
+}
