@@ -2,10 +2,17 @@
 import cli
 import io
 import system
-import ./plan
-import ./records { CallType }
-import ./report
+import ./plan { Plan, is_plan_for }
+import ./records { CallType, are_read_from }
+import ./report { Report, is_report_of }
 import ./sheet { BadRecord }
+
+// Nothing is printed but the report for this command line. Its layout is only tested.
+claim before io.write_stdout(output) {
+  any cli.read<Options>(_, _, _, _, _) returned options {
+    any run(given) returned report { given == options and output == report.text() }
+  }
+}
 
 // Finds the busiest hour in call records, each call type's chance of being refused in it, and the
 // smallest link that meets every type's target.
@@ -27,11 +34,26 @@ fn in_file(name: Str, bad: BadRecord) -> BadInput {
 }
 
 fn read_text(name: Str, path: Path?) -> Text {
+  claim if succeeds {
+    (any io.reader_or_stdin(opened) returned _ { opened == path })
+      and any io.Reader.read_all returned contents { result == contents }
+  }
+
   io.reader_or_stdin(path).read_all().into_text()
     else fail BadInput { message: "{name}: the text isn't UTF-8" }
 }
 
 fn read_records(options: Options) -> List<CallType> {
+  claim if succeeds {
+    any read_text(_, types_path) returned types_text {
+      any read_text(_, calls_path) returned calls_text {
+        types_path == options.types.path()
+          and calls_path == options.calls.path()
+          and are_read_from(result, types_text, calls_text)
+      }
+    }
+  }
+
   types_text = read_text(options.types.text(), options.types.path())
   var types = records.read_types(types_text) catch e { fail in_file(options.types.text(), e) }
   calls_text = read_text(options.calls.text(), options.calls.path())
@@ -39,23 +61,39 @@ fn read_records(options: Options) -> List<CallType> {
   types
 }
 
-fn run(options: Options) -> Text {
+fn run(options: Options) -> Report {
+  claim if succeeds {
+    any read_records(given) returned types {
+      given == options and any sized: Plan {
+        is_plan_for(sized, types, options.capacity)
+          and is_report_of(result, types, sized, options.exact)
+      }
+    }
+  }
+
+  claim if fails { read_records failed _ or plan.make returned none }
+
   types = read_records(options)
   sized = plan.make(types, options.capacity)
     else fail BadInput { message: "there's no busiest hour, because no call lasts a second" }
-  report.make(types, sized, options.exact).text()
+  report.make(types, sized, options.exact)
 }
 
 fn main() -> u8 {
+  // Apart from --help and the like, exit code 0 means that the report was written.
+  claim if result == 0 { io.write_stdout returned _ or cli.report called }
+  claim io.write_stdout.calls.size <= 1
+  claim never uses Stdout except [cli.read, cli.report, io.write_stdout]
+
   options = cli.read<Options>("blocking") catch e { return cli.report(e) }
-  output = run(options) catch e {
+  made = run(options) catch e {
     return match e {
       BadInput(bad) => io.report(1, "blocking: {system.unquoted_line(bad.message)}")
       io.Error(reason) => io.report(2, "blocking: {reason}")
     }
   }
 
-  io.write_stdout(output) catch e { return io.report(3, "blocking: output was lost: {e}") }
+  io.write_stdout(made.text()) catch e { return io.report(3, "blocking: output was lost: {e}") }
 
   0
 }

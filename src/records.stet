@@ -9,6 +9,14 @@ part proofs/records
 
 pub data CallType { name: Text, target: Target, target_as_written: Text, stream: Stream }
 
+// Both files are valid, and the types hold just what they say. proofs/records.stet has the details.
+pub spec fn are_read_from(types: [CallType], types_text: [u8], calls_text: [u8]) -> Bool {
+  is_types_file(types_text)
+    and is_calls_file(calls_text, types)
+    and are_types_in(types, rows_in(types_text))
+    and are_calls_in(types, rows_in(calls_text))
+}
+
 // Returns the types in the file's order, with no calls yet.
 pub fn read_types(text: Str) -> List<CallType> {
   claim succeeds == is_types_file(text)
