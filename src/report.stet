@@ -3,7 +3,7 @@ import time
 import unicode
 import ./fraction { Fraction, as_percent, four_places, spells_fraction }
 import ./link { Link, total_weight, weight_short_of }
-import ./plan { Plan, serves_all }
+import ./plan { Plan, is_plan_for, serves_all }
 import ./records { CallType }
 import ./sizing { is_within }
 import ./traffic { Load, Time, hour }
@@ -30,6 +30,21 @@ pub spec fn is_report_of(
     } else {
       report.asked is none
     }
+}
+
+// Nobody is sent to buy a link that misses a target, or told that a smaller one than that will do.
+pub proof fn advice_is_consistent(
+  report: Report,
+  types: [CallType],
+  sized: Plan,
+  capacity: Size?,
+  with_fractions: Bool,
+) {
+  require is_plan_for(sized, types, capacity), is_report_of(report, types, sized, with_fractions)
+  claim every i in 0..types.size { report.smallest.rows[i + 1][3] == "met" }
+  claim if capacity is some(asked) and asked < sized.smallest.capacity {
+    report.asked is some(section) and any i in 0..types.size { section.rows[i + 1][3] == "missed" }
+  }
 }
 
 pub fn make(types: [CallType], sized: Plan, with_fractions: Bool) -> Report {
