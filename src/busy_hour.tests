@@ -1,3 +1,5 @@
+import ./model
+
 fn stream(width: Width, calls: [(Int, Int)]) -> Stream {
   Stream { width, calls: calls.map(((start, duration)) => Call { start, duration }) }
 }
@@ -27,25 +29,6 @@ test "the widest and longest calls at the ends of time don't overflow" {
   expect find([stream(Int.max_value(), [(first, 1 << 56), (last, 1 << 56)])]) == last
 }
 
-// Tries every hour, and counts its busy channels second by second. All calls end by `end`.
-fn find_slowly(streams: [Stream], end: Int) -> Int? {
-  var busy = List.filled(end + 3600, 0), first = end
-  for each_stream in streams {
-    for call in each_stream.calls {
-      first = min(first, call.start)
-      for second in 0..call.duration { busy[call.start + second] += each_stream.width }
-    }
-  }
-
-  var best: Int? = none, most = 0, total = busy[first..first + 3600].sum()
-  for start in first..end {
-    if total > most { (best, most) = (start, total) }
-    total += busy[start + 3600] - busy[start]
-  }
-
-  best
-}
-
 // On a coarse grid, ties and calls that touch an edge are common.
 test "agrees with trying every second" (calls: List<(u8, u16, u16)>, is_coarse: Bool) {
   grid = if is_coarse { 900 } else { 1 }
@@ -57,5 +40,5 @@ test "agrees with trying every second" (calls: List<(u8, u16, u16)>, is_coarse: 
     })
   }
 
-  expect find(streams) == find_slowly(streams, 18_000 + 5400)
+  expect find(streams) == model.busiest_hour(streams, 18_000 + 5400)
 }

@@ -1,5 +1,8 @@
 // These tests run the real main on a simulated machine.
 import server/scenarios { CommandResult, run_command, write_file }
+import ./fraction { Fraction }
+import ./model
+import ./traffic { Call, Load, Stream }
 
 const types_file = "type,channels,target\nvoice,1,20%\nvideo,2,40%\n"
 
@@ -145,5 +148,106 @@ test "--exact adds each chance in lowest terms" with scenarios {
       """
     expect run_command("types calls -c 3 --exact")
       == CommandResult { stdout: "{hour_section}\n\n{odds}\n" }
+  })
+}
+
+// The names aren't in alphabetical order, and one starts with another.
+const names: List<Text> = ["voice", "fax", "voice2"]
+
+type DrawnCalls = List<(u8, u16, u16)> where it.size <= 6
+
+// Each type's target is in tenths of a percent.
+data Case { streams: List<Stream>, targets: List<Int>, capacity: Int }
+
+fn clock(second: Int, hours_east: Int) -> Text {
+  (hours, minutes) = (second / 3600 + hours_east, second / 60 % 60)
+  "2027-01-04T{hours.zero_pad(2)}:{minutes.zero_pad(2)}:{(second % 60).zero_pad(2)}"
+}
+
+fn written(target: Int) -> Text { "{target / 10}.{target % 10}%" }
+
+fn Case.is_met(self, loads: [Load], capacity: Int, i: Int) -> Bool {
+  odds = model.blocking(loads, capacity, loads[i].width)
+  odds.numerator.mul_int(1000).compare(odds.denominator.mul_int(@targets[i])) <= 0
+}
+
+fn Case.is_enough(self, loads: [Load], capacity: Int) -> Bool {
+  [0, 1, 2].all(i => @is_met(loads, capacity, i))
+}
+
+fn Case.odds_table(self, loads: [Load], capacity: Int) -> Text {
+  var text = "type refused target verdict refused exactly\n"
+  for i, load in loads {
+    odds = model.blocking(loads, capacity, load.width)
+    verdict = if @is_met(loads, capacity, i) { "met" } else { "missed" }
+    text += "{names[i]} {odds.percent()} {written(@targets[i])} {verdict} {odds.lowest_terms()}\n"
+  }
+
+  text
+}
+
+// The report by the slow models, with one space between columns.
+fn Case.report(self) -> Text? {
+  start = try model.busiest_hour(@streams, 18_000 + 5400)
+  var text = "The busiest hour starts at {clock(start, 0)}Z.\n", loads = List<Load>()
+  text += "type channels seconds erlangs exactly\n"
+  for i, stream in @streams {
+    var seconds = 0
+    for call in stream.calls {
+      for second in call.start..call.start + call.duration {
+        if start <= second < start + 3600 { seconds += 1 }
+      }
+    }
+
+    loads.push(Load { width: stream.width, seconds })
+    erlangs = Fraction(seconds, 3600)
+    text += "{names[i]} {stream.width} {seconds} {erlangs.decimal()} {erlangs.lowest_terms()}\n"
+  }
+
+  var smallest = 0
+  while not @is_enough(loads, smallest) { smallest += 1 }
+  verdict = if @is_enough(loads, @capacity) { "meets" } else { "doesn't meet" }
+  text += "\nA link of {@capacity.with_noun("channel")} {verdict} every target.\n"
+  text += @odds_table(loads, @capacity)
+  if @capacity > smallest and not @is_enough(loads, @capacity) {
+    text += "A smaller link does: this one lets in more wide calls, which crowd out the others.\n"
+  }
+
+  text += "\nThe smallest link that meets every target has {smallest.with_noun("channel")}.\n"
+  text + @odds_table(loads, smallest)
+}
+
+test "the whole report agrees with the slow models" (
+  types: [(u8, u16); 3],
+  calls: DrawnCalls,
+  capacity: u8,
+  is_coarse: Bool,
+) with scenarios {
+  var case = Case { streams: [], targets: [], capacity: capacity % 16 }
+  var types_text = "Target,x,type,x,channels\n", calls_text = "duration,type,start\n"
+  for i, (width, target) in types {
+    case.streams.push(Stream { width: 1 + width % 4 })
+    case.targets.push(100 + target % 901)
+    types_text += "{written(case.targets[i])},7,{names[i]},8,{case.streams[i].width}\n"
+  }
+
+  grid = if is_coarse { 900 } else { 1 }
+  for hours_east, (kind, start, duration) in calls {
+    call = Call { start: Int(start) * grid % 18_000, duration: Int(duration) * grid % 5400 }
+    case.streams[kind % 3].calls.push(call)
+    local = "{clock(call.start, hours_east)}+0{hours_east}:00"
+    calls_text += "{call.duration},{names[kind % 3]},{local}\n"
+  }
+
+  with_tool(() => {
+    write_file("types", types_text)
+    ended = run_command("types - --exact -c {case.capacity}", input: calls_text)
+    stdout = ended.stdout.split('\n').map(line => line.words().list().join(" ")).join("\n")
+    expect CommandResult { ..ended, stdout }
+      == if case.report() is some(expected) {
+        CommandResult { stdout: expected }
+      } else {
+        refused(1, "there's no busiest hour, because no call lasts a second")
+      }
   })
 }

@@ -1,8 +1,27 @@
-// A slow model of the odds, which doesn't use the recurrence. It lists every mix of calls that fits
-// on the link, and weighs it by the product of erlangs^n / n! for each type.
+// Slow models of the busiest hour and of the odds. The odds don't use the recurrence: they list
+// every mix of calls that fits, and weigh it by the product of erlangs^n / n! for each type.
 import big { Integer }
 import ./fraction { Fraction }
-import ./traffic { Load }
+import ./traffic { Load, Stream }
+
+// Tries every hour, and counts its busy channels second by second. All calls end by `end`.
+pub fn busiest_hour(streams: [Stream], end: Int) -> Int? {
+  var busy = List.filled(end + 3600, 0), first = end
+  for each_stream in streams {
+    for call in each_stream.calls {
+      first = min(first, call.start)
+      for second in 0..call.duration { busy[call.start + second] += each_stream.width }
+    }
+  }
+
+  var best: Int? = none, most = 0, total = busy[first..first + 3600].sum()
+  for start in first..end {
+    if total > most { (best, most) = (start, total) }
+    total += busy[start + 3600] - busy[start]
+  }
+
+  best
+}
 
 // Returns the weight of the mixes that fit in `room` channels. To keep it whole, it's multiplied by
 // 3600^most * most! for each type.
