@@ -251,3 +251,41 @@ test "the whole report agrees with the slow models" (
       }
   })
 }
+
+// What may come before a bad record: a call, an empty line, or a call with a note of two lines.
+table Filler | text: Str                                  | lines: Int {
+  call       | "voice,2027-01-04T09:00:00Z,60,\n"         | 1
+  windows    | "video,2027-01-04T09:00:00Z,60,\r\n"       | 1
+  empty      | "\n"                                       | 1
+  long_note  | "voice,2027-01-04T09:00:00Z,60,\"a\nb\"\n" | 2
+}
+
+test "a bad record is found wherever it is, and its line is named" (
+  before: List<Filler>,
+  after: List<Filler>,
+) with scenarios {
+  (row, reason) = each(
+    ("fax,2027-01-04T09:00:00Z,0,", `type "fax" isn't one of the call types`),
+    (",,,", `type "" isn't one of the call types`),
+    ("voice,2027-01-04T09:00:00Z,1.0,", `duration "1.0" isn't a whole number`),
+    ("voice,2027-01-04T09:00:00Z,60", "a row has a different number of cells than the header"),
+  )
+  (above, below) = (before.map(filler => filler.text), after.map(filler => filler.text))
+  line = 2 + before.sum(filler => filler.lines)
+  with_tool(() => {
+    write_file("calls", "type,start,duration,note\n{above.join("")}{row}\n{below.join("")}")
+    expect run_command("types calls") == refused(1, "calls: line {line}: {reason}")
+  })
+}
+
+test "a name can't forge a line of the report or of an error" with scenarios {
+  with_tool(() => {
+    name = "\"a\nb\u{1b}\""
+    calls = "type,start,duration\n{name},2027-01-04T09:00:00Z,3600\n"
+    expect run_command("types -", input: calls)
+      == refused(1, `-: line 2: type "a\x0ab\x1b" isn't one of the call types`)
+    write_file("types", "type,channels,target\n{name},1,20%\n")
+    expect run_command("types -", input: calls).stdout.lines()[6..]
+      == ["a\u{fffd}b\u{fffd}  20.0000%     20%  met"]
+  })
+}
