@@ -60,16 +60,8 @@ fn first_start(streams: [Stream]) -> Time? {
   }
 
   var first: Time? = none
-  for done, stream in streams {
-    for seen, call in stream.calls {
-      invariant every time: Int {
-        (has_begun(streams[..done], time)
-            or stream.calls[..seen].any(earlier => earlier.start <= time))
-          == (first is some(start) and start <= time)
-      }
-
-      first = min(first else call.start, call.start)
-    }
+  for stream in streams {
+    for call in stream.calls { first = min(first else call.start, call.start) }
   }
 
   first

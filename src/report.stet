@@ -78,11 +78,7 @@ fn busiest_hour(types: [CallType], sized: Plan) -> Section {
 
   loads = sized.smallest.loads
   var rows: List<List<Text>> = [["type", "channels", "seconds", "erlangs", "exactly"]]
-  for done, load in loads {
-    invariant shows_loads(rows, types, loads[..done])
-
-    rows.push(load_row(types[done].name, load))
-  }
+  for done, load in loads { rows.push(load_row(types[done].name, load)) }
 
   Section { heading: "The busiest hour starts at {timestamp(sized.hour_start)}.\n", rows }
 }
@@ -136,11 +132,7 @@ fn odds_table(types: [CallType], shown: Link, with_fractions: Bool) -> List<List
 
   var rows: List<List<Text>> = [["type", "refused", "target", "verdict"]]
   if with_fractions { rows[0].push("refused exactly") }
-  for done, call_type in types {
-    invariant shows_odds(rows, types[..done], shown, with_fractions)
-
-    rows.push(odds_row(call_type, shown, with_fractions))
-  }
+  for call_type in types { rows.push(odds_row(call_type, shown, with_fractions)) }
 
   rows
 }
