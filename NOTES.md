@@ -36,6 +36,7 @@
   as the header has.
 - A type's name has to match in case, and can be listed only once.
 - A start may have a fraction only if it's all zeros. A leap second counts as the second after it.
+- A width or a duration is a whole number of at most 2^56, so 60.0 is refused.
 - The busiest hour is printed in UTC.
 - Decimals are rounded to four places, with a half going up. A chance that would round to 0% or 100%
   without being so is printed as <0.0001% or >99.9999%.

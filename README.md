@@ -52,20 +52,54 @@ channels takes under a second, and one of 100,000 about a minute.
 
 ## What's proved
 
-These hold for any calls, widths and targets, once they've been read:
+The proofs run from the text of the two files to the headings and cells of the report, for any input.
+Apart from `--help` and the like, the command prints only that report, and at most once.
+
+Reading:
+
+- A file is accepted exactly when it's valid CSV, names each needed column once, and has only valid
+  rows. So a record that can't be understood stops the run before a report is printed.
+- Each type has the name, width and target on its own row. A target is read with no rounding.
+- Each call is counted once, under the type that it names, with the start and duration on its row.
+  A start with a fraction of a second is refused, however small the fraction is.
+
+Calculating:
 
 - No hour holds more channel-seconds than the one that's chosen. A tie goes to the earliest hour that
-  doesn't start before the first call.
+  doesn't start before the first call. There's an answer unless no call lasts a second.
 - A type's load counts exactly the seconds that its calls spend inside that hour.
 - The weights of the occupancy levels satisfy the Kaufman-Roberts recurrence, with no rounding.
 - A type's chance of being refused is exactly the share of that weight at which fewer channels are
   free than it needs. A wider call is never better off, and refusal is certain only for a call that's
   wider than the link.
 - The recommended capacity meets every target at once, and no smaller one does.
+- The link that's judged has the size given by `--capacity`, and those same loads.
+
+Reporting:
+
+- The headings give that hour and those capacities. Each type's name is in the same row as its own
+  width, load, odds and target.
+- A type's verdict is "met" exactly when its exact odds are within its target, and a link is said to
+  meet every target exactly when all of them are.
+- The recommended link never shows a "missed", and a smaller link always shows one.
+- Decimals and percentages are the exact values, rounded as NOTES.md says.
+
+The proofs rely on what Stet's libraries claim about CSV, timestamps and big integers. They cover
+runs that finish, and they don't say that the recurrence suits your traffic (see NOTES.md).
+
+## What's checked at run time
+
+A printed fraction equals the exact value, because each reduction is checked to leave no remainder.
+Indexes and overflow are checked too. If a check fails, the command stops with no report.
 
 ## What's only tested
 
-Reading the files, passing them to the calculation, and writing the report, with its verdicts,
-rounding and lowest terms, are only tested. So is that the calculation finishes: indexes and overflow
-are checked at run time. The tests also compare the results with trying every second as the hour's
-start, with listing every mix of calls, and with a separate calculation on a million records.
+- Laying out the headings and cells as lines and columns, which is the last step before printing.
+- That a fraction is in *lowest* terms.
+- Parsing the command line, getting the files' bytes, and the errors' words, line numbers and exit
+  codes.
+- That the calculation finishes.
+
+The tests also compare whole reports, on generated files, with trying every second as the hour's
+start and listing every mix of calls. A script compares the built program with a separate
+calculation on a million records.
