@@ -53,7 +53,7 @@ channels takes under a second, and one of 100,000 about a minute.
 ## What's proved
 
 The proofs run from the text of the two files to the headings and cells of the report, for any input.
-Apart from `--help` and the like, the command prints only that report, and at most once.
+Apart from `--help` and the like, standard output gets only that report, and at most once.
 
 Reading:
 

@@ -54,6 +54,10 @@ fn read_records(options: Options) -> List<CallType> {
     }
   }
 
+  claim if fails {
+    read_text failed _ or records.read_types failed _ or records.read_calls failed _
+  }
+
   types_text = read_text(options.types.text(), options.types.path())
   var types = records.read_types(types_text) catch e { fail in_file(options.types.text(), e) }
   calls_text = read_text(options.calls.text(), options.calls.path())
@@ -82,6 +86,7 @@ fn run(options: Options) -> Report {
 fn main() -> u8 {
   // Apart from --help and the like, exit code 0 means that the report was written.
   claim if result == 0 { io.write_stdout returned _ or cli.report called }
+  claim cli.read failed _ or run failed _ or io.write_stdout called
   claim io.write_stdout.calls.size <= 1
   claim never uses Stdout except [cli.read, cli.report, io.write_stdout]
 
