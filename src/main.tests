@@ -110,6 +110,28 @@ test "a link that's larger than the smallest may miss a target, and the report s
   })
 }
 
+// The eighth channel lets in a second conference call, which leaves less room for video.
+test "wide calls aren't blamed when they're the ones crowded out" with scenarios {
+  with_tool(() => {
+    write_file("types", "type,channels,target\nconference,4,50%\nvideo,6,35%\n")
+    rows = "conference,2027-01-04T09:00:00Z,1800\nvideo,2027-01-04T09:00:00Z,36\n"
+    odds = """
+      A link of 8 channels doesn't meet every target.
+      type         refused  target  verdict
+      conference   8.2569%     50%  met
+      video       38.8379%     35%  missed
+      A smaller link does: this one lets in more calls of some widths, which crowd out the others.
+
+      The smallest link that meets every target has 6 channels.
+      type         refused  target  verdict
+      conference  33.7748%     50%  met
+      video       33.7748%     35%  met
+      """
+    output = run_command("types - -c 8", input: "type,start,duration\n{rows}").stdout
+    expect output.lines()[5..] == odds.lines()
+  })
+}
+
 test "of two tied hours, the earlier is sized, whichever is listed first" with scenarios {
   with_tool(() => {
     (early, late) = ("voice,2027-01-04T09:00:00Z,3600", "video,2027-01-04T15:00:00Z,1800")
