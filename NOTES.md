@@ -26,8 +26,9 @@
 - A target needs its % sign, since 0.5 could mean a half or 0.5%. It's above 0% and at most 100%.
 - A target of 100% asks for nothing, so if every type has one, the smallest link has 0 channels.
 - A listed type with no calls in the busy hour has no load, but its target still has to be met.
-- A link larger than the smallest can miss a target, since extra channels let in more wide calls. If
-  that's so of the link given by `--capacity`, the report says so.
+- A link larger than the smallest can miss a target, since extra channels let in more calls of some
+  widths, which crowd out narrower or wider ones. If that's so of the link given by `--capacity`,
+  the report says so.
 - Records in which no call lasts a second have no busiest hour, and are refused.
 - Identical records are separate calls, and a call of 0 seconds adds no load.
 - Files are UTF-8. Columns are found by name, in any order or case, and others are ignored, even

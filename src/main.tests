@@ -105,7 +105,7 @@ test "a link that's larger than the smallest may miss a target, and the report s
     )
     output = run_command("types calls -c 12").stdout
     expect output.contains("A link of 12 channels doesn't meet every target.")
-    expect output.contains("A smaller link does: this one lets in more wide calls")
+    expect output.contains("A smaller link does: this one lets in more calls of some widths")
     expect output.contains("The smallest link that meets every target has 8 channels.")
   })
 }
@@ -232,7 +232,8 @@ fn Case.report(self) -> Text? {
   text += "\nA link of {@capacity.with_noun("channel")} {verdict} every target.\n"
   text += @odds_table(loads, @capacity)
   if @capacity > smallest and not @is_enough(loads, @capacity) {
-    text += "A smaller link does: this one lets in more wide calls, which crowd out the others.\n"
+    text += "A smaller link does: this one lets in more calls of some widths, "
+    text += "which crowd out the others.\n"
   }
 
   text += "\nThe smallest link that meets every target has {smallest.with_noun("channel")}.\n"

@@ -110,7 +110,7 @@ fn judgment(types: [CallType], asked: Link, smallest: Size, with_fractions: Bool
 }
 
 const smaller_link_does =
-  "A smaller link does: this one lets in more wide calls, which crowd out the others.\n"
+  "A smaller link does: this one lets in more calls of some widths, which crowd out the others.\n"
 
 fn recommendation(types: [CallType], smallest: Link, with_fractions: Bool) -> Section {
   claim shows_recommendation(result, types, smallest, with_fractions)

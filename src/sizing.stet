@@ -34,8 +34,8 @@ pub fn smallest_link(loads: [Load], targets: [Target]) -> Link {
   claim is_enough(loads, targets, result.capacity)
   claim every smaller in 0..result.capacity { not is_enough(loads, targets, smaller) }
 
-  // This can't be a binary search. One more channel may let a wide call in, and so make the odds
-  // worse for narrow ones.
+  // This can't be a binary search. One more channel may let in another call of one width, and so
+  // make the odds worse for a narrower type or a wider one.
   var candidate = Link(loads, 0)
   while not meets_all(candidate, targets) { candidate.add_channel() }
   candidate
