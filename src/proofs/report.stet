@@ -42,7 +42,13 @@ spec fn shows_judgment(
       section.heading == subject + " meets every target.\n" and section.footer == ""
     } else {
       section.heading == subject + " doesn't meet every target.\n"
-        and section.footer == if asked.capacity > smallest { smaller_link_does } else { "" }
+        and section.footer
+          == if asked.capacity > smallest {
+            "A smaller link does: this one lets in more calls of some widths, "
+              + "which crowd out the others.\n"
+          } else {
+            ""
+          }
     }
 }
 
