@@ -4,13 +4,25 @@
 - **Is the busiest hour a clock hour?** Here it isn't: it's any 3,600 seconds in a row, since a peak
   from 09:30 to 10:30 would otherwise be split in two, and the link sized too small.
 - **Busiest by what measure?** Here it's channel-seconds, so a call that's six channels wide counts
-  six times. All types share that one hour, even a type whose own peak is at another time.
+  six times. All types share that one hour, even a type whose own peak is at another time. So a
+  quieter hour with more wide calls can need a larger link than the one that's recommended, and the
+  report doesn't say so. The alternative is to size the link for every hour.
 - **Which hour wins a tie?** The earliest that doesn't start before the first call. Tied hours may
-  have different mixes of calls, and so need different links. Only the earliest is sized.
+  have different mixes of calls, and so need different links. Only the earliest is sized. Take voice
+  (1 channel, 1%) and video (6 channels, 5%), with six hour-long voice calls at 09:00 and one
+  hour-long video call at 15:00. The answer is 16 channels, which refuse 20% of video calls at
+  15:00. With the times swapped, it's 25. The alternative is a link that serves every tied hour.
 - **Where do the targets and the link's size come from?** The spec doesn't say. Each type's target is
   listed beside its width, and the link's size is an option.
 - **Do the records include the calls that were refused?** They're taken as the whole demand. If a
   congested link recorded only the calls that it carried, the true odds are worse than those printed.
+- **Can the records be trusted to be whole?** They're taken to be. A file that's cut off after a row,
+  or inside its last duration, gives a report with no warning, and records that cover less than an
+  hour are still averaged over 3,600 seconds. The alternative is to ask for a count of the records
+  and the period that they cover.
+- **How wide can a call be, and how large a link?** The spec gives no limit, so none is set, and a
+  mistyped width or `--capacity` in the millions runs until it's stopped. README.md has timings. The
+  alternative is to refuse sizes above a limit that the owner chooses.
 
 ## Rules that must always hold
 1. No hour in the records is busier than the one that's reported.

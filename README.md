@@ -44,11 +44,12 @@ offset such as `+01:00`. Starts and durations are in whole seconds.
     voice,2027-01-04T08:12:40Z,310
 
 The exit code is 0 for a report, whatever its verdict, 1 for records that can't be used, 2 for a
-wrong command line or a file that can't be read, and 3 if the output was lost.
+wrong command line or a file that can't be read, and 3 if the report was lost.
 
 Five million calls take about 2 seconds and 800 MB. Exact odds take time that grows with the square
 of the capacity, and with the widest type. With calls up to 30 channels wide, a link of 10,000
-channels takes under a second, and one of 100,000 about a minute.
+channels takes under a second, and one of 100,000 about a minute. With calls 672 channels wide, a
+link of 13,000 takes about half a minute.
 
 ## What's proved
 
@@ -85,7 +86,8 @@ Reporting:
 - Decimals and percentages are the exact values, rounded as NOTES.md says.
 
 The proofs rely on what Stet's libraries claim about CSV, timestamps and big integers. They cover
-runs that finish, and they don't say that the recurrence suits your traffic (see NOTES.md).
+runs that finish without failing a run-time check. They don't say that the recurrence suits your
+traffic, or that the link is large enough in any other hour (see NOTES.md).
 
 ## What's checked at run time
 
@@ -98,7 +100,8 @@ Indexes and overflow are checked too. If a check fails, the command stops with n
 - That a fraction is in *lowest* terms.
 - Parsing the command line, getting the files' bytes, and the errors' words, line numbers and exit
   codes.
-- That the calculation finishes.
+- That the calculation finishes, and that valid files never fail a run-time check.
+- That the reason given when a larger link misses a target is true. When it's shown is proved.
 
 The tests also compare whole reports, on generated files, with trying every second as the hour's
 start and listing every mix of calls. A script compares the built program with a separate
