@@ -1,8 +1,8 @@
-// Slow models of the busiest hour and of the odds. The odds don't use the recurrence: they list
+// Slow models of the hours and of the odds. The odds don't use the recurrence: they list
 // every mix of calls that fits, and weigh it by the product of erlangs^n / n! for each type.
 import big { Integer }
 import ./fraction { Fraction }
-import ./traffic { Load, Stream }
+import ./traffic { Load, Stream, Time }
 
 // Tries every hour, and counts its busy channels second by second. All calls end by `end`.
 pub fn busiest_hour(streams: [Stream], end: Int) -> Int? {
@@ -21,6 +21,28 @@ pub fn busiest_hour(streams: [Stream], end: Int) -> Int? {
   }
 
   best
+}
+
+// Tries every second as the start of a judged hour. All calls are between 0 and `end`.
+pub fn judged_starts(streams: [Stream], busiest: Int, end: Int) -> List<Time> {
+  in_progress = streams.map(stream => calls_by_second(stream, end + 3600))
+  var starts = List<Time>()
+  for start in -3600..end {
+    if start % 900 != 0 and start != busiest { continue }
+    seconds = in_progress.map(counts => counts[max(start, 0)..start + 3600].sum())
+    if seconds.sum() > 0 { starts.push(start) }
+  }
+
+  starts
+}
+
+fn calls_by_second(stream: Stream, end: Int) -> List<Int> {
+  var counts = List.filled(end, 0)
+  for call in stream.calls {
+    for second in 0..call.duration { counts[call.start + second] += 1 }
+  }
+
+  counts
 }
 
 // Returns the weight of the mixes that fit in `room` channels. To keep it whole, it's multiplied by

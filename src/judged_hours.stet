@@ -1,0 +1,42 @@
+// Lists the hours that --every-hour judges.
+import ./traffic { Call, Stream, Time }
+
+const quarter = 900
+const max_hours = 40_000
+
+pub table Limit | message: Str {
+  too_many      | "there are more than 40,000 hours to judge, which is the limit"
+  out_of_range  | "an hour to judge starts outside the years 0 to 9999"
+}
+
+// Returns the starts in order. `busiest` is the start of the busiest hour.
+fn starts_of(streams: [Stream], busiest: Time) -> List<Time> {
+  var calls = streams.flat_map(stream => stream.calls)
+  calls.sort_by_int(call => call.start)
+
+  var starts = quarter_starts(calls)
+  if not starts.has(busiest) {
+    starts.insert(starts.partition_point(start => start < busiest), busiest)
+  }
+
+  if starts.size > max_hours { fail Limit.too_many }
+  starts.map(start => Time.of(start) else fail Limit.out_of_range)
+}
+
+// Returns the quarter hours that start an hour with traffic, given calls in order of their starts.
+// It stops once it's past the limit, since a single call can last for millions of years.
+fn quarter_starts(calls: [Call]) -> List<Int> {
+  var starts = List<Int>()
+  for call in calls {
+    if call.duration == 0 { continue }
+    var next = ((call.start - traffic.hour).floor_div(quarter) + 1) * quarter
+    if starts.last() is some(last) { next = max(next, last + quarter) }
+    while next < call.start + call.duration {
+      starts.push(next)
+      if starts.size > max_hours { return starts }
+      next += quarter
+    }
+  }
+
+  starts
+}

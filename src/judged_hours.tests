@@ -1,0 +1,50 @@
+import ./model
+
+fn starts_for(calls: [(Int, Int)], busiest: Time) -> List<Time> {
+  stream = Stream { width: 1, calls: calls.map(((start, duration)) => Call { start, duration }) }
+  starts_of([stream], busiest)
+}
+
+test "an hour is judged if it holds a second of a call, and not if it only touches one" {
+  expect starts_for([(0, 900)], 0) == [-2700, -1800, -900, 0]
+  expect starts_for([(-1, 902)], 0) == [-3600, -2700, -1800, -900, 0, 900]
+  expect starts_for([(0, 1), (50_000, 0)], 0) == [-2700, -1800, -900, 0]
+}
+
+test "a busiest hour that's off the quarters takes its place among them" {
+  expect starts_for([(7, 900)], 7) == [-2700, -1800, -900, 0, 7, 900]
+}
+
+test "empty years count for nothing" {
+  expect starts_for([(250_000_000_000, 1), (0, 1), (-60_000_000_000, 1)], 0).size == 12
+}
+
+test "40,000 hours are judged, counting the busiest, and no more" {
+  longest = 39_997 * 900
+  expect starts_for([(0, longest)], 0).size == 40_000
+  expect starts_for([(1, longest - 901)], 1).size == 40_000
+  expect starts_for([(1, longest - 1)], 1) fails :too_many
+  expect starts_for([(0, each(longest + 1, 1 << 56))], 0) fails :too_many
+}
+
+test "every hour has to start in the years 0 to 9999" {
+  (first, last) = (-62_167_219_200, 253_402_300_799)
+  expect starts_for([(first + 2700, 1)], first + 2700)[0] == first
+  expect starts_for([(first + 2699, 1)], first + 2699) fails :out_of_range
+  expect starts_for([(last, 1)], last).last() == last
+  expect starts_for([(last, 2)], last) fails :out_of_range
+}
+
+test "agrees with trying every quarter hour" (calls: List<(u8, u16, u16)>, is_coarse: Bool) {
+  grid = if is_coarse { 900 } else { 1 }
+  var streams = [Stream { width: 1 }, Stream { width: 2 }, Stream { width: 6 }]
+  for (kind, start, duration) in calls {
+    streams[kind % 3].calls.push(Call {
+      start: Int(start) * grid % 45_000,
+      duration: Int(duration) * grid % 9000,
+    })
+  }
+
+  busiest = model.busiest_hour(streams, 54_000) else return
+  expect starts_of(streams, busiest) == model.judged_starts(streams, busiest, 54_000)
+}
