@@ -1,4 +1,4 @@
-// Finds the 3,600 seconds in a row that hold the most channel-seconds.
+// Finds the 3,600 seconds in a row that hold the most channel-seconds, and what other hours hold.
 //
 // As an hour slides over a call, the call's part in it rises, stays level and falls, in straight
 // lines. So the total is made of straight lines too, and its peak is at one of their corners.
@@ -52,6 +52,26 @@ pub fn find(streams: [Stream]) -> Time? {
   first = first_start(streams) else panic("traffic comes from a call")
   proof waiting_loses_nothing(streams, peak, first)
   max(peak, first)
+}
+
+// Returns the seconds that the calls spend in each hour, given the hours' starts in order.
+pub fn seconds_by_hour(calls: [Call], starts: [Time]) -> List<Int> {
+  var corners = corners_of([Stream { width: 1, calls }])
+  corners.sort_by_int(corner => corner.at)
+
+  // Up to the next corner, the total is `slope * start + offset`.
+  var totals = List<Int>(), passed = 0, slope: i128 = 0, offset: i128 = 0
+  for start in starts {
+    while passed < corners.size and corners[passed].at < start {
+      slope += corners[passed].bend
+      offset -= i128(corners[passed].bend) * corners[passed].at
+      passed += 1
+    }
+
+    totals.push(Int(slope * start + offset))
+  }
+
+  totals
 }
 
 fn first_start(streams: [Stream]) -> Time? {

@@ -1,5 +1,6 @@
-// Lists the hours that --every-hour judges.
-import ./traffic { Call, Stream, Time }
+// Lists the hours that --every-hour judges, with their loads.
+import ./busy_hour
+import ./traffic { Call, Load, Stream, Time }
 
 const quarter = 900
 const max_hours = 40_000
@@ -9,7 +10,23 @@ pub table Limit | message: Str {
   out_of_range  | "an hour to judge starts outside the years 0 to 9999"
 }
 
-// Returns the starts in order. `busiest` is the start of the busiest hour.
+// There's one load for each call type, in the same order.
+pub data Hour { start: Time, loads: List<Load> }
+
+// Returns the hours, earliest first. `busiest` is the start of the busiest one.
+pub fn list(streams: [Stream], busiest: Time) -> List<Hour> {
+  starts = starts_of(streams, busiest)
+  var hours = starts.map(start => Hour { start, loads: [] })
+  for stream in streams {
+    seconds = busy_hour.seconds_by_hour(stream.calls, starts)
+    for i, edit hour in hours {
+      hour.loads.push(Load { width: stream.width, seconds: seconds[i] })
+    }
+  }
+
+  hours
+}
+
 fn starts_of(streams: [Stream], busiest: Time) -> List<Time> {
   var calls = streams.flat_map(stream => stream.calls)
   calls.sort_by_int(call => call.start)

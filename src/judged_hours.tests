@@ -35,6 +35,14 @@ test "every hour has to start in the years 0 to 9999" {
   expect starts_for([(last, 2)], last) fails :out_of_range
 }
 
+test "each hour has its own load for every type" {
+  streams = [Stream { width: 6, calls: [Call { start: 800, duration: 300 }] }, Stream { width: 2 }]
+  hours = list(streams, 800)
+  expect hours.map(hour => hour.start) == [-2700, -1800, -900, 0, 800, 900]
+  expect hours.map(hour => hour.loads[0].seconds) == [100, 300, 300, 300, 300, 200]
+  expect hours.all(hour => hour.loads[1] == Load { width: 2, seconds: 0 })
+}
+
 test "agrees with trying every quarter hour" (calls: List<(u8, u16, u16)>, is_coarse: Bool) {
   grid = if is_coarse { 900 } else { 1 }
   var streams = [Stream { width: 1 }, Stream { width: 2 }, Stream { width: 6 }]
@@ -46,5 +54,5 @@ test "agrees with trying every quarter hour" (calls: List<(u8, u16, u16)>, is_co
   }
 
   busiest = model.busiest_hour(streams, 54_000) else return
-  expect starts_of(streams, busiest) == model.judged_starts(streams, busiest, 54_000)
+  expect list(streams, busiest) == model.hours_to_judge(streams, busiest, 54_000)
 }

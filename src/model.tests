@@ -2,7 +2,8 @@
 // every mix of calls that fits, and weigh it by the product of erlangs^n / n! for each type.
 import big { Integer }
 import ./fraction { Fraction }
-import ./traffic { Load, Stream, Time }
+import ./judged_hours { Hour }
+import ./traffic { Load, Stream }
 
 // Tries every hour, and counts its busy channels second by second. All calls end by `end`.
 pub fn busiest_hour(streams: [Stream], end: Int) -> Int? {
@@ -24,16 +25,20 @@ pub fn busiest_hour(streams: [Stream], end: Int) -> Int? {
 }
 
 // Tries every second as the start of a judged hour. All calls are between 0 and `end`.
-pub fn judged_starts(streams: [Stream], busiest: Int, end: Int) -> List<Time> {
+pub fn hours_to_judge(streams: [Stream], busiest: Int, end: Int) -> List<Hour> {
   in_progress = streams.map(stream => calls_by_second(stream, end + 3600))
-  var starts = List<Time>()
+  var hours = List<Hour>()
   for start in -3600..end {
     if start % 900 != 0 and start != busiest { continue }
-    seconds = in_progress.map(counts => counts[max(start, 0)..start + 3600].sum())
-    if seconds.sum() > 0 { starts.push(start) }
+    loads = List.filled_by(streams.size, i => Load {
+      width: streams[i].width,
+      seconds: in_progress[i][max(start, 0)..start + 3600].sum(),
+    })
+
+    if loads.any(load => load.seconds > 0) { hours.push(Hour { start, loads }) }
   }
 
-  starts
+  hours
 }
 
 fn calls_by_second(stream: Stream, end: Int) -> List<Int> {
