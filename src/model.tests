@@ -76,3 +76,11 @@ pub fn small_loads(drawn: [(u8, u16)]) -> List<Load> {
   drawn.first_items(3)
     .map(((width, seconds)) => Load { width: 1 + width % 6, seconds: seconds % 10_800 })
 }
+
+// Makes an hour from each row, which has the seconds for each width.
+pub fn hours_of(widths: [Int], rows: [List<Int>]) -> List<Hour> {
+  List.filled_by(rows.size, at => Hour {
+    start: 900 * at,
+    loads: List.filled_by(widths.size, i => Load { width: widths[i], seconds: rows[at][i] }),
+  })
+}
