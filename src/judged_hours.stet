@@ -5,7 +5,7 @@ import ./traffic { Call, Load, Stream, Time }
 const quarter = 900
 const max_hours = 40_000
 
-pub table Limit | message: Str {
+pub table Limit | message: LogLine {
   too_many      | "there are more than 40,000 hours to judge, which is the limit"
   out_of_range  | "an hour to judge starts outside the years 0 to 9999"
 }

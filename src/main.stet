@@ -2,6 +2,7 @@
 import cli
 import io
 import system
+import ./judged_hours { Limit }
 import ./plan { Plan, is_plan_for }
 import ./records { CallType, are_read_from }
 import ./report { Report, is_report_of }
@@ -21,6 +22,7 @@ data Options {
   calls: cli.FileOrDash,  // CSV with the columns type, start and duration, or - for standard input
   capacity: Size?,        // also judge a link of this many channels
   exact: Bool,            // also print each chance as a fraction, which may be very long
+  every_hour: Bool,       // also size the link for every hour, and not just the busiest
 }
 
 Options is cli.Cli {
@@ -75,10 +77,12 @@ fn run(options: Options) -> Report {
     }
   }
 
-  claim if fails { read_records failed _ or plan.make returned none }
+  claim if fails {
+    read_records failed _ or plan.make returned none or plan.make failed _
+  }
 
   types = read_records(options)
-  sized = plan.make(types, options.capacity)
+  sized = plan.make(types, options.capacity, options.every_hour)
     else fail BadInput { message: "there's no busiest hour, because no call lasts a second" }
   report.make(types, sized, options.exact)
 }
@@ -94,6 +98,7 @@ fn main() -> u8 {
   made = run(options) catch e {
     return match e {
       BadInput(bad) => io.report(1, "blocking: {system.unquoted_line(bad.message)}")
+      Limit(limit) => io.report(1, "blocking: {limit.message}")
       io.Error(reason) => io.report(2, "blocking: {reason}")
     }
   }

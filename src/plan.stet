@@ -1,12 +1,15 @@
 // Sizes the link for the busiest hour of the records, and weighs the one that the user asked about.
+// On request, it does the same for every hour.
 import ./busy_hour { channel_seconds, has_begun }
+import ./judged_hours
 import ./link { Link }
+import ./period { Period }
 import ./records { CallType }
 import ./sizing { is_within }
 import ./traffic { Load, Stream, Time, overlap }
 
 // Each link has one load for each call type, in the same order.
-pub data Plan { hour_start: Time, smallest: Link, asked: Link? }
+pub data Plan { hour_start: Time, smallest: Link, asked: Link?, every_hour: Period? }
 
 pub spec fn streams_of(types: [CallType]) -> [Stream] { types.map(call_type => call_type.stream) }
 
@@ -51,18 +54,25 @@ pub spec fn is_plan_for(plan: Plan, types: [CallType], capacity: Size?) -> Bool 
 
 // `capacity` is the size of the link that the user asked about. Returns none if no call lasts a
 // second.
-pub fn make(types: [CallType], capacity: Size?) -> Plan? {
-  claim if result is some(plan) {
-    is_plan_for(plan, types, capacity)
-  } else {
+pub fn make(types: [CallType], capacity: Size?, every_hour: Bool = false) -> Plan? {
+  claim if succeeds and result is some(plan) { is_plan_for(plan, types, capacity) }
+  claim if succeeds and result is none {
     every other: Int { channel_seconds(streams_of(types), other) <= 0 }
   }
 
-  hour_start = try busy_hour.find(types.map(call_type => call_type.stream))
+  streams = types.map(call_type => call_type.stream)
+  hour_start = try busy_hour.find(streams)
+
+  // This comes before any sizing, which can be slow, so that a broken limit is refused promptly.
+  hours = if every_hour { some(judged_hours.list(streams, hour_start)) } else { none }
+
   loads = types.map(call_type => call_type.stream.load(hour_start))
+  targets = types.map(call_type => call_type.target)
+  smallest = sizing.smallest_link(loads, targets)
   Plan {
     hour_start,
-    smallest: sizing.smallest_link(loads, types.map(call_type => call_type.target)),
+    every_hour: hours.map(judged => period.make(judged, targets, smallest, capacity)),
+    smallest,
     asked: capacity.map(size => Link(loads, size)),
   }
 }

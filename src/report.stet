@@ -2,10 +2,13 @@
 import time
 import unicode
 import ./fraction { Fraction, as_percent, four_places, spells_fraction }
+import ./judged_hours { Hour }
 import ./link { Link, total_weight, weight_short_of }
+import ./period { Period }
 import ./plan { Plan, is_plan_for, serves_all }
 import ./records { CallType }
 import ./sizing { is_within }
+import ./survey { Outcome, Survey }
 import ./traffic { Load, Time, hour }
 
 part proofs/report
@@ -13,7 +16,14 @@ part proofs/report
 // The first row names the columns.
 pub data Section { heading: Text, rows: List<List<Text>>, footer: Text = "" }
 
-pub data Report { busiest_hour: Section, asked: Section?, smallest: Section }
+pub data Report {
+  busiest_hour: Section,
+  asked: Section?,
+  smallest: Section,
+  every_hour: PeriodReport?,
+}
+
+pub data PeriodReport { asked: Section?, smallest: Section, first_miss: Section? }
 
 // Every heading and cell says what the plan does. The rules for each are in proofs/report.stet.
 pub spec fn is_report_of(
@@ -58,13 +68,27 @@ pub fn make(types: [CallType], sized: Plan, with_fractions: Bool) -> Report {
       asked => judgment(types, asked, sized.smallest.capacity, with_fractions)
     ),
     smallest: recommendation(types, sized.smallest, with_fractions),
+    every_hour: sized.every_hour.map(whole => period_report(types, whole, with_fractions)),
   }
 }
 
+const load_columns: List<unicode.Align> = [:left, :right, :right, :right]
+const odds_columns: List<unicode.Align> = [:left, :right, :right]
+const outcome_columns: List<unicode.Align> = [:left, :right, :right, :left, :right]
+
 pub fn Report.text(self) -> Text {
-  var sections: List<Text> = [@busiest_hour.text([:left, :right, :right, :right])]
-  if @asked is some(asked) { sections.push(asked.text([:left, :right, :right])) }
-  sections.push(@smallest.text([:left, :right, :right]))
+  var sections: List<Text> = [@busiest_hour.text(load_columns)]
+  if @asked is some(asked) { sections.push(asked.text(odds_columns)) }
+  sections.push(@smallest.text(odds_columns))
+  if @every_hour is some(every_hour) { sections.push(every_hour.text()) }
+  sections.join("\n")
+}
+
+fn PeriodReport.text(self) -> Text {
+  var sections = List<Text>()
+  if @asked is some(asked) { sections.push(asked.text(outcome_columns)) }
+  sections.push(@smallest.text(outcome_columns))
+  if @first_miss is some(first_miss) { sections.push(first_miss.text(load_columns)) }
   sections.join("\n")
 }
 
@@ -76,11 +100,19 @@ fn busiest_hour(types: [CallType], sized: Plan) -> Section {
   proved require has_widths_of(sized.smallest, types)
   claim shows_hour(result, types, sized)
 
-  loads = sized.smallest.loads
+  Section {
+    heading: "The busiest hour starts at {timestamp(sized.hour_start)}.\n",
+    rows: load_table(types, sized.smallest.loads),
+  }
+}
+
+fn load_table(types: [CallType], loads: [Load]) -> List<List<Text>> {
+  claim shows_loads(result, types, loads)
+
   var rows: List<List<Text>> = [["type", "channels", "seconds", "erlangs", "exactly"]]
   for done, load in loads { rows.push(load_row(types[done].name, load)) }
 
-  Section { heading: "The busiest hour starts at {timestamp(sized.hour_start)}.\n", rows }
+  rows
 }
 
 fn timestamp(seconds: Time) -> Text {
@@ -103,7 +135,7 @@ fn judgment(types: [CallType], asked: Link, smallest: Size, with_fractions: Bool
   is_enough = sizing.meets_all(asked, types.map(call_type => call_type.target))
   verdict = if is_enough { "meets" } else { "doesn't meet" }
   Section {
-    heading: "A link of {channels(asked)} {verdict} every target.\n",
+    heading: "A link of {channels(asked.capacity)} {verdict} every target.\n",
     rows: odds_table(types, asked, with_fractions),
     footer: if not is_enough and asked.capacity > smallest { smaller_link_does } else { "" },
   }
@@ -116,15 +148,15 @@ fn recommendation(types: [CallType], smallest: Link, with_fractions: Bool) -> Se
   claim shows_recommendation(result, types, smallest, with_fractions)
 
   Section {
-    heading: "The smallest link that meets every target has {channels(smallest)}.\n",
+    heading: "The smallest link that meets every target has {channels(smallest.capacity)}.\n",
     rows: odds_table(types, smallest, with_fractions),
   }
 }
 
-fn channels(shown: Link) -> Text {
-  claim result == in_channels(shown.capacity)
+fn channels(capacity: Size) -> Text {
+  claim result == in_channels(capacity)
 
-  shown.capacity.with_noun("channel", "channels")
+  capacity.with_noun("channel", "channels")
 }
 
 fn odds_table(types: [CallType], shown: Link, with_fractions: Bool) -> List<List<Text>> {
@@ -144,5 +176,88 @@ fn odds_row(call_type: CallType, shown: Link, with_fractions: Bool) -> List<Text
   verdict = if odds.is_at_most(call_type.target) { "met" } else { "missed" }
   var row: List<Text> = [call_type.name, odds.percent(), call_type.target_as_written, verdict]
   if with_fractions { row.push(odds.lowest_terms()) }
+  row
+}
+
+fn period_report(types: [CallType], whole: Period, with_fractions: Bool) -> PeriodReport {
+  PeriodReport {
+    asked: whole.asked.map(asked => period_judgment(types, whole, asked, with_fractions)),
+    smallest: period_recommendation(types, whole, with_fractions),
+    first_miss: whole.first_miss.map(at => missed_hour(types, whole.hours[at])),
+  }
+}
+
+fn period_judgment(
+  types: [CallType],
+  whole: Period,
+  asked: Survey,
+  with_fractions: Bool,
+) -> Section {
+  is_enough = asked.hours_missed == 0
+  verdict = if is_enough {
+    "meets every target in all"
+  } else {
+    "misses a target in {asked.hours_missed.with_commas()} of"
+  }
+
+  Section {
+    heading: "A link of {channels(asked.capacity)} {verdict} {whole.hours.size.with_commas()} hours.\n",
+    rows: outcome_table(types, whole.hours, asked, with_fractions),
+    footer: if not is_enough and asked.capacity > whole.smallest.capacity {
+      "A smaller link meets every target in every hour.\n"
+    } else {
+      ""
+    },
+  }
+}
+
+fn period_recommendation(types: [CallType], whole: Period, with_fractions: Bool) -> Section {
+  (count, size) = (whole.hours.size.with_commas(), channels(whole.smallest.capacity))
+  Section {
+    heading: "The smallest link that meets every target in all {count} hours has {size}.\n",
+    rows: outcome_table(types, whole.hours, whole.smallest, with_fractions),
+  }
+}
+
+fn missed_hour(types: [CallType], missed: Hour) -> Section {
+  start = timestamp(missed.start)
+  Section {
+    heading: "One channel fewer first misses a target in the hour that starts at {start}.\n",
+    rows: load_table(types, missed.loads),
+  }
+}
+
+fn outcome_table(
+  types: [CallType],
+  hours: [Hour],
+  shown: Survey,
+  with_fractions: Bool,
+) -> List<List<Text>> {
+  var rows: List<List<Text>> = [
+    ["type", "refused", "target", "verdict", "hours missed", "worst hour"],
+  ]
+  if with_fractions { rows[0].push("refused exactly") }
+  for i, call_type in types {
+    rows.push(outcome_row(call_type, hours, shown.outcomes[i], with_fractions))
+  }
+
+  rows
+}
+
+fn outcome_row(
+  call_type: CallType,
+  hours: [Hour],
+  outcome: Outcome,
+  with_fractions: Bool,
+) -> List<Text> {
+  var row: List<Text> = [
+    call_type.name,
+    outcome.worst_odds.percent(),
+    call_type.target_as_written,
+    if outcome.hours_missed == 0 { "met" } else { "missed" },
+    outcome.hours_missed.with_commas(),
+    timestamp(hours[outcome.worst_hour].start),
+  ]
+  if with_fractions { row.push(outcome.worst_odds.lowest_terms()) }
   row
 }
