@@ -1,6 +1,7 @@
 // These tests run the real main on a simulated machine.
 import server/scenarios { CommandResult, run_command, write_file }
 import ./fraction { Fraction }
+import ./judged_hours { Hour }
 import ./model
 import ./traffic { Call, Load, Stream }
 
@@ -240,6 +241,59 @@ fn Case.report(self) -> Text? {
   text + @odds_table(loads, smallest)
 }
 
+fn Case.outcome_table(self, hours: [Hour], capacity: Int) -> Text {
+  var text = "type refused target verdict hours missed worst hour refused exactly\n"
+  for i, stream in @streams {
+    odds = hours.map(hour => model.blocking(hour.loads, capacity, stream.width))
+    at = odds.find_where(high => odds.all(low => low.is_at_most(high)))
+      else panic("there's an hour")
+    missed = hours.count(hour => not @is_met(hour.loads, capacity, i))
+    verdict = if @is_met(hours[at].loads, capacity, i) { "met" } else { "missed" }
+    text += "{names[i]} {odds[at].percent()} {written(@targets[i])} {verdict} {missed} "
+    text += "{start_of(hours[at])} {odds[at].lowest_terms()}\n"
+  }
+
+  text
+}
+
+fn start_of(hour: Hour) -> Text {
+  if hour.start < 0 {
+    "2027-01-03T23:{60 + hour.start / 60}:00Z"
+  } else {
+    "{clock(hour.start, 0)}Z"
+  }
+}
+
+// What --every-hour adds to the report, in the same form.
+fn Case.added_sections(self) -> Text {
+  busiest = model.busiest_hour(@streams, 18_000 + 5400) else panic("there's a report")
+  hours = model.hours_to_judge(@streams, busiest, 18_000 + 5400)
+  var smallest = 0
+  while not hours.all(hour => @is_enough(hour.loads, smallest)) { smallest += 1 }
+  missed = hours.count(hour => not @is_enough(hour.loads, @capacity))
+  verdict = if missed > 0 { "misses a target in {missed} of" } else { "meets every target in all" }
+  var text = "\nA link of {@capacity.with_noun("channel")} {verdict} {hours.size} hours.\n"
+  text += @outcome_table(hours, @capacity)
+  if missed > 0 and @capacity > smallest {
+    text += "A smaller link meets every target in every hour.\n"
+  }
+
+  text += "\nThe smallest link that meets every target in all {hours.size} hours "
+  text += "has {smallest.with_noun("channel")}.\n{@outcome_table(hours, smallest)}"
+  if smallest == 0 { return text }
+
+  first =
+    hours.first_where(hour => not @is_enough(hour.loads, smallest - 1)) else panic("it's too small")
+  text += "\nOne channel fewer first misses a target in the hour that starts at {start_of(first)}.\n"
+  text += "type channels seconds erlangs exactly\n"
+  for i, load in first.loads {
+    erlangs = Fraction(load.seconds, 3600)
+    text += "{names[i]} {load.width} {load.seconds} {erlangs.decimal()} {erlangs.lowest_terms()}\n"
+  }
+
+  text
+}
+
 test "the whole report agrees with the slow models" (
   types: [(u8, u16); 3],
   calls: DrawnCalls,
@@ -264,14 +318,19 @@ test "the whole report agrees with the slow models" (
 
   with_tool(() => {
     write_file("types", types_text)
-    ended = run_command("types - --exact -c {case.capacity}", input: calls_text)
-    stdout = ended.stdout.split('\n').map(line => line.words().list().join(" ")).join("\n")
-    expect CommandResult { ..ended, stdout }
-      == if case.report() is some(expected) {
-        CommandResult { stdout: expected }
-      } else {
-        refused(1, "there's no busiest hour, because no call lasts a second")
-      }
+    usual = case.report()
+    for option in ["", " --every-hour"] {
+      ended = run_command("types - --exact -c {case.capacity}{option}", input: calls_text)
+      stdout = ended.stdout.split('\n').map(line => line.words().list().join(" ")).join("\n")
+      expect CommandResult { ..ended, stdout }
+        == if usual is some(expected) {
+          CommandResult {
+            stdout: if option == "" { expected } else { expected + case.added_sections() },
+          }
+        } else {
+          refused(1, "there's no busiest hour, because no call lasts a second")
+        }
+    }
   })
 }
 
@@ -611,5 +670,16 @@ test "hours beyond a limit are refused, before a link that would take years is w
     expect run_command("types calls --every-hour") == refused(1, message)
     expect run_command("types calls --every-hour -c 1000000000") == refused(1, message)
     expect run_command("types calls").exit_code == 0
+  })
+}
+
+test "the most hours are all judged, and their counts have commas" with scenarios {
+  with_tool(() => {
+    write_file("types", "type,channels,target\nvoice,1,20%\n")
+    write_file("calls", "type,start,duration\nvoice,2027-01-04T09:00:00Z,{39_997 * 900}\n")
+    lines = run_command("types calls --every-hour -c 1").stdout.lines()
+    expect lines[12] == "A link of 1 channel misses a target in 39,998 of 40,000 hours."
+    expect lines[14] == "voice  50.0000%     20%  missed         39,998  2027-01-04T09:00:00Z"
+    expect lines[16].ends_with("in all 40,000 hours has 2 channels.")
   })
 }
