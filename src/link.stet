@@ -79,6 +79,40 @@ pub fn Link.new(loads: [Load], capacity: Size) -> Link {
   link
 }
 
+// Makes the same link as `new`, but gives the idle level its final weight first, and then divides
+// as the recurrence does. No older weight has to be scaled, which is quicker when calls are wide.
+pub fn Link.by_division(loads: [Load], capacity: Size) -> Link {
+  var total = idle_weight(capacity)
+  var latest: List<Integer> = [total]
+  for below in 0..capacity {
+    busy = below + 1
+    next = divided_weight(loads, latest, busy)
+    if loads.all(load => load.width <= latest.size) { _ = latest.pop() }
+    total = total.add(next)
+    latest.insert(0, next)
+  }
+
+  Link { loads, capacity, by_free: latest, total }
+}
+
+fn idle_weight(capacity: Size) -> Integer {
+  var product = Integer.from_int(1)
+  for done in 0..capacity { product = product.mul_int(hour * (done + 1)) }
+  product
+}
+
+// Returns the weight of `busy` channels, given those of the levels just below it, highest first.
+fn divided_weight(loads: [Load], latest: [Integer], busy: Size) -> Integer {
+  var sum = Integer.from_int(0)
+  for load in loads {
+    if load.width > busy { continue }
+    sum = sum.add(latest[load.width - 1].mul_int(load.seconds * load.width))
+  }
+
+  parts = sum.div_rem_floor(Integer.from_int(hour * busy)) else panic("a channel is busy")
+  parts.quotient
+}
+
 pub fn Link.add_channel(edit self) {
   claim @loads == old @loads and @capacity == old @capacity + 1
 

@@ -1,4 +1,5 @@
 // Sizes the link for every judged hour at once, and judges the one that the user asked about.
+import parallel
 import ./judged_hours { Hour }
 import ./link { Link }
 import ./sizing { Target, meets_all }
@@ -55,5 +56,5 @@ fn add_worst_hours(edit hard: List<Link>, hours: [Hour], found: Survey) {
 }
 
 fn first_miss(hours: [Hour], targets: [Target], capacity: Size) -> Int? {
-  hours.find_where(hour => not meets_all(Link(hour.loads, capacity), targets))
+  parallel.find_where(hours, hour => not meets_all(Link.by_division(hour.loads, capacity), targets))
 }

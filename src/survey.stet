@@ -1,8 +1,12 @@
 // Judges one link in many hours.
+import parallel
 import ./fraction { Fraction }
 import ./judged_hours { Hour }
 import ./link { Link }
 import ./sizing { Target }
+
+// How many hours are weighed at once. It's enough to keep the cores busy, in little memory.
+const batch_size = 64
 
 // How one call type fares. `worst_hour` is the index of the earliest hour with its highest odds.
 pub data Outcome { worst_odds: Fraction, worst_hour: Size, hours_missed: Size }
@@ -13,7 +17,14 @@ pub data Survey { capacity: Size, hours_missed: Size, outcomes: List<Outcome> }
 pub fn make(hours: [Hour], targets: [Target], capacity: Size) -> Survey {
   blank = Outcome { worst_odds: Fraction(0, 1), worst_hour: 0, hours_missed: 0 }
   var survey = Survey { capacity, hours_missed: 0, outcomes: List.filled(targets.size, blank) }
-  for at, hour in hours { survey.add_hour(at, Link(hour.loads, capacity), targets) }
+  var done = 0
+  while done < hours.size {
+    batch = hours[done..].first_items(batch_size)
+    links = parallel.map(batch, hour => Link.by_division(hour.loads, capacity))
+    for i, loaded in links { survey.add_hour(done + i, loaded, targets) }
+    done += batch.size
+  }
+
   survey
 }
 
