@@ -3,8 +3,8 @@ import ./model
 
 fn percent(n: Int) -> Target { Fraction(n, 100) }
 
-fn sized(hours: [Hour], targets: [Target]) -> Period {
-  make(hours, targets, sizing.smallest_link(hours[0].loads, targets), none)
+fn sized(hours: [Hour], targets: [Target]) -> Survey {
+  make(hours, targets, sizing.smallest_link(hours[0].loads, targets), none).smallest
 }
 
 // Twelve channels let in a second video call, which leaves none for voice.
@@ -12,13 +12,13 @@ test "the link for all hours may be larger than any one hour needs" {
   hours = model.hours_of([1, 6], [[19_800, 0], [360, 3600]])
   targets = [percent(1), percent(60)]
   expect hours.map(hour => sizing.smallest_link(hour.loads, targets).capacity) == [12, 8]
-  period = sized(hours, targets)
-  expect period.smallest.capacity == 14 and period.first_miss == 1
+  found = sized(hours, targets)
+  expect found.capacity == 14 and found.first_miss_below == 1
 }
 
 test "a link of 0 channels has no smaller one to miss" {
-  period = sized(model.hours_of([1], [[60], [3600]]), [percent(100)])
-  expect period.smallest.capacity == 0 and period.first_miss is none
+  found = sized(model.hours_of([1], [[60], [3600]]), [percent(100)])
+  expect found.capacity == 0 and found.first_miss_below is none
 }
 
 test "by the model's odds, it's the first capacity to meet every target in every hour" (
@@ -28,13 +28,13 @@ test "by the model's odds, it's the first capacity to meet every target in every
   widths = types.map(((width, _)) => 1 + Int(width) % 6)
   targets = types.map(((_, limit)) => percent(1 + limit % 100))
   hours = model.hours_of(widths, seconds.map(row => row.map(drawn => Int(drawn) % 7200)))
-  period = sized(hours, targets)
-  for capacity in 0..=period.smallest.capacity {
+  found = sized(hours, targets)
+  for capacity in 0..=found.capacity {
     missed = hours.find_where(hour => {
       [0, 1].any(i => not model.blocking(hour.loads, capacity, widths[i]).is_at_most(targets[i]))
     })
 
-    expect (missed is none) == (capacity == period.smallest.capacity)
-    if capacity == period.smallest.capacity - 1 { expect period.first_miss == missed }
+    expect (missed is none) == (capacity == found.capacity)
+    if capacity == found.capacity - 1 { expect found.first_miss_below == missed }
   }
 }

@@ -183,7 +183,7 @@ fn period_report(types: [CallType], whole: Period, with_fractions: Bool) -> Peri
   PeriodReport {
     asked: whole.asked.map(asked => period_judgment(types, whole, asked, with_fractions)),
     smallest: period_recommendation(types, whole, with_fractions),
-    first_miss: whole.first_miss.map(at => missed_hour(types, whole.hours[at])),
+    first_miss: whole.smallest.first_miss_below.map(at => missed_hour(types, whole.hours[at])),
   }
 }
 

@@ -28,3 +28,15 @@ test "a type that's never refused, or always, has its worst hour first" {
   expect survey.outcomes.map(outcome => outcome.worst_odds.lowest_terms()) == ["0", "1/2", "1"]
   expect survey.outcomes.map(outcome => outcome.worst_hour) == [0, 1, 0]
 }
+
+test "a lone miss is found wherever it falls among the batches" {
+  count = each(batch_size, 2 * batch_size + 1)
+  lone = each(0..count)
+  hours = model.hours_of(
+    [1],
+    List.filled_by(count, at => List.filled(1, if at == lone { 3600 } else { 1 })),
+  )
+  survey = make(hours, [Fraction(1, 5)], 1)
+  expect (survey.hours_missed, survey.outcomes[0].worst_hour) == (1, lone)
+  expect make(hours, [Fraction(1, 5)], 2).first_miss_below == lone
+}
