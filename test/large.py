@@ -4,6 +4,7 @@ import os
 import random
 import subprocess
 import time
+from collections import defaultdict
 from decimal import Decimal
 from fractions import Fraction
 from itertools import accumulate
@@ -17,10 +18,10 @@ def timestamp(second):
     return time.strftime("%Y-%m-%dT%H:%M:%SZ", time.gmtime(FIRST_SECOND + second))
 
 
-def make_calls(count, span):
+def make_calls(count, span, mean=180):
     rng = random.Random(1)
     kinds = rng.choices(TYPES, weights=[90, 8, 2], k=count)
-    return [(kind, rng.randrange(span), int(rng.expovariate(1 / 180))) for kind in kinds]
+    return [(kind, rng.randrange(span), int(rng.expovariate(1 / mean))) for kind in kinds]
 
 
 def busiest_hour(calls):
@@ -49,16 +50,19 @@ def smallest_link(calls, hour, number):
         total += weights[-1]
 
 
-def check(calls, number):
+def run(calls, *options):
     with open("types.csv", "w") as file:
         file.write("type,channels,target\n")
         file.writelines(f"{name},{width},{target}%\n" for name, width, target in TYPES)
     with open("calls.csv", "w") as file:
         file.write("type,start,duration\n")
         file.writelines(f"{kind[0]},{timestamp(start)},{length}\n" for kind, start, length in calls)
-    command = [os.environ["PROGRAM"], "types.csv", "calls.csv", "--exact"]
-    lines = subprocess.check_output(command, text=True).splitlines()
+    command = [os.environ["PROGRAM"], "types.csv", "calls.csv", *options]
+    return subprocess.check_output(command, text=True).splitlines()
 
+
+def check(calls, number):
+    lines = run(calls, "--exact")
     hour = busiest_hour(calls)
     capacity, odds = smallest_link(calls, hour, number)
     assert lines[0] == f"The busiest hour starts at {timestamp(hour)}.", lines[0]
@@ -70,7 +74,74 @@ def check(calls, number):
             assert cells[4] == str(chance), name
 
 
+def judged_hours(calls):
+    """Maps each judged hour's start to its seconds for each type, earliest first."""
+    busiest = busiest_hour(calls)
+    hours = defaultdict(lambda: dict.fromkeys(TYPES, 0))
+    for kind, start, length in calls:
+        quarter = start - (FIRST_SECOND + start) % 900
+        for hour in {busiest, *range(quarter - 3600, start + length, 900)}:
+            inside = min(start + length, hour + 3600) - max(start, hour)
+            if inside > 0:
+                hours[hour][kind] += inside
+    return dict(sorted(hours.items()))
+
+
+def odds_by_capacity(seconds):
+    """Yields each type's odds on links of 0, 1, 2... channels."""
+    loads = [(kind[1], seconds[kind] / 3600) for kind in TYPES]
+    weights, total = [1.0], 1.0
+    while True:
+        yield [sum(weights[-width:]) / total for width, _ in loads]
+        busy = len(weights)
+        inflow = sum(load * width * weights[-width] for width, load in loads if width <= busy)
+        weights.append(inflow / busy)
+        total += weights[-1]
+
+
+def missed_hours(odds):
+    return [
+        hour for hour, chances in odds.items()
+        if any(100 * chance > target for chance, (_, _, target) in zip(chances, TYPES))
+    ]
+
+
+def outcome_table(odds):
+    rows = ["type refused target verdict hours missed worst hour"]
+    for i, (name, _, target) in enumerate(TYPES):
+        worst = max(odds, key=lambda hour: odds[hour][i])
+        missed = sum(100 * chances[i] > target for chances in odds.values())
+        verdict = f"missed {missed:,}" if missed else "met 0"
+        rows.append(f"{name} {odds[worst][i]:.4%} {target}% {verdict} {timestamp(worst)}")
+    return rows
+
+
+def check_every_hour(calls, too_few):
+    hours = judged_hours(calls)
+    links = []
+    for odds in zip(*map(odds_by_capacity, hours.values())):
+        links.append(dict(zip(hours, odds)))
+        if not missed_hours(links[-1]):
+            break
+
+    count, missed = f"{len(hours):,} hours", len(missed_hours(links[too_few]))
+    first_miss = timestamp(missed_hours(links[-2])[0])
+    expected = [
+        f"A link of {too_few} channels misses a target in {missed:,} of {count}.",
+        *outcome_table(links[too_few]),
+        "",
+        f"The smallest link that meets every target in all {count} has {len(links) - 1} channels.",
+        *outcome_table(links[-1]),
+        "",
+        f"One channel fewer first misses a target in the hour that starts at {first_miss}.",
+    ]
+    lines = run(calls, "--every-hour", "--capacity", str(too_few))[18:-4]
+    assert [" ".join(line.split()) for line in lines] == expected, (lines, expected)
+
+
 # A month of records, compared to the last digit.
 check(make_calls(1_000_000, span=30 * 86_400), Fraction)
 # A link of nearly 10,000 channels, for which Python's fractions would be too slow.
 check(make_calls(100_000, span=3600), Decimal)
+# Every hour of a month, on a link of about 400 channels. Floats do, since no two odds are close.
+check_every_hour(make_calls(600_000, span=31 * 86_400, mean=450), too_few=350)
