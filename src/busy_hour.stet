@@ -56,18 +56,39 @@ pub fn find(streams: [Stream]) -> Time? {
 
 // Returns the seconds that the calls spend in each hour, given the hours' starts in order.
 pub fn seconds_by_hour(calls: [Call], starts: [Time]) -> List<Int> {
+  proved require every i in 1..starts.size { starts[i - 1] <= starts[i] }
+  claim result.size == starts.size
+  claim every i in 0..starts.size { result[i] == calls.sum(call => overlap(call, starts[i])) }
+
   var corners = corners_of([Stream { width: 1, calls }])
   corners.sort_by_int(corner => corner.at)
 
+  prove every time: Int {
+    height(corners, time) == calls.sum(call => overlap(call, time))
+  }
+
+  prove is_in_order(corners)
+
   // Up to the next corner, the total is `slope * start + offset`.
   var totals = List<Int>(), passed = 0, slope: i128 = 0, offset: i128 = 0
-  for start in starts {
+  for done, start in starts {
+    invariant totals.size == done and 0 <= passed <= corners.size
+    invariant every i in 0..done { totals[i] == height(corners, starts[i]) }
+    invariant every i in 0..passed { done > 0 and corners[i].at <= starts[done - 1] }
+    invariant slope == slope_after(corners[..passed]) and offset == offset_after(corners[..passed])
+
     while passed < corners.size and corners[passed].at < start {
+      invariant 0 <= passed <= corners.size
+      invariant every i in 0..passed { corners[i].at <= start }
+      invariant slope == slope_after(corners[..passed])
+      invariant offset == offset_after(corners[..passed])
+
       slope += corners[passed].bend
       offset -= i128(corners[passed].bend) * corners[passed].at
       passed += 1
     }
 
+    proof on_the_line(corners, passed, start)
     totals.push(Int(slope * start + offset))
   }
 

@@ -8,6 +8,8 @@ spec fn height(corners: [Corner], time: Int) -> Int {
 
 spec fn slope_after(corners: [Corner]) -> Int { corners.sum(corner => corner.bend) }
 
+spec fn offset_after(corners: [Corner]) -> Int { -corners.sum(corner => corner.bend * corner.at) }
+
 spec fn is_in_order(corners: [Corner]) -> Bool {
   every i in 0..corners.size {
     every j in i..corners.size { corners[i].at <= corners[j].at }
@@ -35,6 +37,21 @@ proof fn straight_between(corners: [Corner], passed: Int, low: Int, high: Int) {
     == height(corners, low) + slope_after(corners[..passed]) * (high - low)
 
   straight_after(corners[..passed], low, high)
+}
+
+proof fn on_the_last_line(corners: [Corner], time: Int) {
+  require every corner in corners { corner.at <= time }
+  claim height(corners, time) == slope_after(corners) * time + offset_after(corners)
+
+  if corners.size > 0 { on_the_last_line(corners[..corners.size - 1], time) }
+}
+
+proof fn on_the_line(corners: [Corner], passed: Int, time: Int) {
+  require is_gap(corners, passed, time, time)
+  claim height(corners, time)
+    == slope_after(corners[..passed]) * time + offset_after(corners[..passed])
+
+  on_the_last_line(corners[..passed], time)
 }
 
 proof fn no_peak_between(corners: [Corner], passed: Int, low: Int, high: Int) {
