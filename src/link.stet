@@ -82,11 +82,19 @@ pub fn Link.new(loads: [Load], capacity: Size) -> Link {
 // Makes the same link as `new`, but gives the idle level its final weight first, and then divides
 // as the recurrence does. No older weight has to be scaled, which is quicker when calls are wide.
 pub fn Link.by_division(loads: [Load], capacity: Size) -> Link {
-  var total = idle_weight(capacity)
+  claim result.loads == loads and result.capacity == capacity
+
+  var total = idle_weight(proof_only(loads), capacity)
   var latest: List<Integer> = [total]
   for below in 0..capacity {
+    invariant latest.size <= below + 1
+    invariant every load in loads { latest.size >= min(load.width, below + 1) }
+    invariant every i in 0..latest.size { latest[i].value() == weight(loads, capacity, below - i) }
+    invariant total.value()
+      == total_weight(loads, capacity) - weight_short_of(loads, capacity, capacity - below)
+
     busy = below + 1
-    next = divided_weight(loads, latest, busy)
+    next = divided_weight(loads, proof_only(capacity), latest, busy)
     if loads.all(load => load.width <= latest.size) { _ = latest.pop() }
     total = total.add(next)
     latest.insert(0, next)
@@ -95,20 +103,37 @@ pub fn Link.by_division(loads: [Load], capacity: Size) -> Link {
   Link { loads, capacity, by_free: latest, total }
 }
 
-fn idle_weight(capacity: Size) -> Integer {
+fn idle_weight(loads: ProofOnly<List<Load>>, capacity: Size) -> Integer {
+  claim result.value() == weight(loads, capacity, 0)
+
   var product = Integer.from_int(1)
   for done in 0..capacity { product = product.mul_int(hour * (done + 1)) }
   product
 }
 
 // Returns the weight of `busy` channels, given those of the levels just below it, highest first.
-fn divided_weight(loads: [Load], latest: [Integer], busy: Size) -> Integer {
+fn divided_weight(
+  loads: [Load],
+  capacity: ProofOnly<Size>,
+  latest: [Integer],
+  busy: Size,
+) -> Integer {
+  proved require 1 <= busy <= capacity
+  proved require every i in 0..latest.size {
+    latest[i].value() == weight(loads, capacity, busy - 1 - i)
+  }
+
+  claim result.value() == weight(loads, capacity, busy)
+
   var sum = Integer.from_int(0)
-  for load in loads {
+  for done, load in loads {
+    invariant sum.value() == inflow(loads[..done], loads, capacity, busy)
+
     if load.width > busy { continue }
     sum = sum.add(latest[load.width - 1].mul_int(load.seconds * load.width))
   }
 
+  proof scaling_keeps_recurrence(loads, capacity, busy)
   parts = sum.div_rem_floor(Integer.from_int(hour * busy)) else panic("a channel is busy")
   parts.quotient
 }

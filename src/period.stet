@@ -1,13 +1,44 @@
 // Sizes the link for every judged hour at once, and judges the one that the user asked about.
 import ./judged_hours { Hour }
 import ./link { Link }
-import ./sizing { Target, meets_all }
-import ./survey { Survey }
+import ./sizing { Target, is_enough, meets_all }
+import ./survey { Survey, is_survey_of }
 
 pub data Period { hours: List<Hour>, smallest: Survey, asked: Survey? }
 
+pub spec fn serves_every_hour(hours: [Hour], targets: [Target], capacity: Int) -> Bool {
+  every hour in hours { is_enough(hour.loads, targets, capacity) }
+}
+
+pub spec fn no_smaller_link_serves(hours: [Hour], targets: [Target], capacity: Int) -> Bool {
+  every smaller in 0..capacity { not serves_every_hour(hours, targets, smaller) }
+}
+
+pub spec fn is_period_for(period: Period, targets: [Target], capacity: Size?) -> Bool {
+  serves_every_hour(period.hours, targets, period.smallest.capacity)
+    and no_smaller_link_serves(period.hours, targets, period.smallest.capacity)
+    and is_survey_of(period.smallest, period.hours, targets)
+    and if period.asked is some(asked) {
+      capacity == asked.capacity and is_survey_of(asked, period.hours, targets)
+    } else {
+      capacity is none
+    }
+}
+
+// Each link has this capacity, and the loads of one of the hours.
+spec fn are_links_of(links: [Link], hours: [Hour], capacity: Int) -> Bool {
+  every loaded in links {
+    loaded.capacity == capacity and any hour in hours { hour.loads == loaded.loads }
+  }
+}
+
 // `busiest` is the smallest link for the busiest of the hours.
 pub fn make(hours: [Hour], targets: [Target], busiest: Link, capacity: Size?) -> Period {
+  proved require every hour in hours { hour.loads.size == targets.size }
+  proved require any hour in hours { hour.loads == busiest.loads }
+  proved require no_smaller_link_serves(hours, targets, busiest.capacity)
+  claim result.hours == hours and is_period_for(result, targets, capacity)
+
   asked = capacity.map(size => survey.make(hours, targets, size))
   Period { hours, smallest: smallest_link(hours, targets, busiest, asked), asked }
 }
@@ -17,21 +48,34 @@ pub fn make(hours: [Hour], targets: [Target], busiest: Link, capacity: Size?) ->
 // tried at each capacity, and the rest are surveyed when those are all served. An `earlier` survey
 // only saves time, by showing which hours are hard.
 fn smallest_link(hours: [Hour], targets: [Target], busiest: Link, earlier: Survey?) -> Survey {
+  proved require every hour in hours { hour.loads.size == targets.size }
+  proved require any hour in hours { hour.loads == busiest.loads }
+  proved require no_smaller_link_serves(hours, targets, busiest.capacity)
+  claim is_survey_of(result, hours, targets)
+  claim serves_every_hour(hours, targets, result.capacity)
+  claim no_smaller_link_serves(hours, targets, result.capacity)
+
   var hard: List<Link> = [busiest], capacity = busiest.capacity
   if earlier is some(found) { add_worst_hours(edit hard, capacity, hours, found) }
   loop {
+    invariant are_links_of(hard, hours, capacity)
+    invariant no_smaller_link_serves(hours, targets, capacity)
+
     if hard.all(loaded => meets_all(loaded, targets)) {
       found = survey.make(hours, targets, capacity)
       if found.hours_missed == 0 { return found }
       add_worst_hours(edit hard, capacity, hours, found)
     }
 
+    prove not serves_every_hour(hours, targets, capacity)
     for edit loaded in hard { loaded.add_channel() }
     capacity += 1
   }
 }
 
 fn add_worst_hours(edit hard: List<Link>, capacity: Size, hours: [Hour], found: Survey) {
+  claim if are_links_of(old hard, hours, capacity) { are_links_of(hard, hours, capacity) }
+
   for outcome in found.outcomes {
     loads = hours[outcome.worst_hour].loads
     if not hard.any(loaded => loaded.loads == loads) {

@@ -1,17 +1,19 @@
 // Sizes the link for the busiest hour of the records, and weighs the one that the user asked about.
 // On request, it does the same for every hour.
 import ./busy_hour { channel_seconds, has_begun }
-import ./judged_hours
+import ./judged_hours { Limit, are_hours_of, has_one_out_of_range, has_too_many }
 import ./link { Link }
-import ./period { Period }
+import ./period { Period, is_period_for }
 import ./records { CallType }
-import ./sizing { is_within }
+import ./sizing { Target, is_within }
 import ./traffic { Load, Stream, Time, overlap }
 
 // Each link has one load for each call type, in the same order.
 pub data Plan { hour_start: Time, smallest: Link, asked: Link?, every_hour: Period? }
 
 pub spec fn streams_of(types: [CallType]) -> [Stream] { types.map(call_type => call_type.stream) }
+
+pub spec fn targets_of(types: [CallType]) -> [Target] { types.map(call_type => call_type.target) }
 
 // No hour is busier, and a tie goes to the earliest hour that doesn't start before the first call.
 pub spec fn is_busiest_hour(streams: [Stream], hour_start: Int) -> Bool {
@@ -45,6 +47,10 @@ pub spec fn is_plan_for(plan: Plan, types: [CallType], capacity: Size?) -> Bool 
     and are_loads_of(loads, types, plan.hour_start)
     and serves_all(types, loads, plan.smallest.capacity)
     and (every smaller in 0..plan.smallest.capacity { not serves_all(types, loads, smaller) })
+    and (if plan.every_hour is some(whole) {
+      are_hours_of(whole.hours, streams_of(types), plan.hour_start)
+        and is_period_for(whole, targets_of(types), capacity)
+    })
     and if plan.asked is some(asked) {
       asked.loads == loads and capacity == asked.capacity
     } else {
@@ -55,9 +61,20 @@ pub spec fn is_plan_for(plan: Plan, types: [CallType], capacity: Size?) -> Bool 
 // `capacity` is the size of the link that the user asked about. Returns none if no call lasts a
 // second.
 pub fn make(types: [CallType], capacity: Size?, every_hour: Bool = false) -> Plan? {
-  claim if succeeds and result is some(plan) { is_plan_for(plan, types, capacity) }
+  claim if succeeds and result is some(plan) {
+    is_plan_for(plan, types, capacity) and (plan.every_hour is not none) == every_hour
+  }
+
   claim if succeeds and result is none {
     every other: Int { channel_seconds(streams_of(types), other) <= 0 }
+  }
+
+  claim if fails {
+    every_hour and any start: Int {
+      is_busiest_hour(streams_of(types), start)
+        and (has_too_many(streams_of(types), start)
+          or has_one_out_of_range(streams_of(types), start))
+    }
   }
 
   streams = types.map(call_type => call_type.stream)
@@ -69,6 +86,16 @@ pub fn make(types: [CallType], capacity: Size?, every_hour: Bool = false) -> Pla
   loads = types.map(call_type => call_type.stream.load(hour_start))
   targets = types.map(call_type => call_type.target)
   smallest = sizing.smallest_link(loads, targets)
+  prove if hours is some(judged) {
+    any hour in judged { hour.start == hour_start }
+  }
+
+  prove if hours is some(judged) {
+    every hour in judged {
+      if hour.start == hour_start { hour.loads == loads }
+    }
+  }
+
   Plan {
     hour_start,
     every_hour: hours.map(judged => period.make(judged, targets, smallest, capacity)),
