@@ -72,13 +72,14 @@ fn run(options: Options) -> Report {
     any read_records(given) returned types {
       given == options and any sized: Plan {
         is_plan_for(sized, types, options.capacity)
+          and (sized.every_hour is not none) == options.every_hour
           and is_report_of(result, types, sized, options.exact)
       }
     }
   }
 
   claim if fails {
-    read_records failed _ or plan.make returned none or plan.make failed _
+    read_records failed _ or plan.make returned none or (options.every_hour and plan.make failed _)
   }
 
   types = read_records(options)

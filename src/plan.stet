@@ -58,6 +58,25 @@ pub spec fn is_plan_for(plan: Plan, types: [CallType], capacity: Size?) -> Bool 
     }
 }
 
+// Asking about more hours never gets anyone a link that fails the busiest one.
+pub proof fn every_hour_serves_the_busiest(
+  types: [CallType],
+  loads: [Load],
+  busiest: Time,
+  whole: Period,
+) {
+  require are_loads_of(loads, types, busiest), are_hours_of(whole.hours, streams_of(types), busiest)
+  require period.serves_every_hour(whole.hours, targets_of(types), whole.smallest.capacity)
+  claim serves_all(types, loads, whole.smallest.capacity)
+
+  prove judged_hours.is_judged(streams_of(types), busiest, busiest)
+  prove any hour in whole.hours { hour.start == busiest }
+
+  if whole.hours.first_where(hour => hour.start == busiest) is some(found) {
+    prove found.loads == loads
+  }
+}
+
 // `capacity` is the size of the link that the user asked about. Returns none if no call lasts a
 // second.
 pub fn make(types: [CallType], capacity: Size?, every_hour: Bool = false) -> Plan? {

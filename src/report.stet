@@ -4,14 +4,14 @@ import unicode
 import ./fraction { Fraction, as_percent, four_places, spells_fraction }
 import ./judged_hours { Hour }
 import ./link { Link, total_weight, weight_short_of }
-import ./period { Period }
-import ./plan { Plan, is_plan_for, serves_all }
+import ./period { Period, is_period_for }
+import ./plan { Plan, is_plan_for, serves_all, targets_of }
 import ./records { CallType }
 import ./sizing { is_within }
 import ./survey { Outcome, Survey }
 import ./traffic { Load, Time, hour }
 
-part proofs/report
+part proofs/report, proofs/period_report
 
 // The first row names the columns.
 pub data Section { heading: Text, rows: List<List<Text>>, footer: Text = "" }
@@ -25,7 +25,7 @@ pub data Report {
 
 pub data PeriodReport { asked: Section?, smallest: Section, first_miss: Section? }
 
-// Every heading and cell says what the plan does. The rules for each are in proofs/report.stet.
+// Every heading and cell says what the plan does. The rules for each are in this module's parts.
 pub spec fn is_report_of(
   report: Report,
   types: [CallType],
@@ -34,6 +34,11 @@ pub spec fn is_report_of(
 ) -> Bool {
   shows_hour(report.busiest_hour, types, sized)
     and shows_recommendation(report.smallest, types, sized.smallest, with_fractions)
+    and (if sized.every_hour is some(whole) {
+      report.every_hour is some(added) and shows_period(added, types, whole, with_fractions)
+    } else {
+      report.every_hour is none
+    })
     and if sized.asked is some(asked) {
       report.asked is some(section)
         and shows_judgment(section, types, asked, sized.smallest.capacity, with_fractions)
@@ -54,6 +59,30 @@ pub proof fn advice_is_consistent(
   claim every i in 0..types.size { report.smallest.rows[i + 1][3] == "met" }
   claim if capacity is some(asked) and asked < sized.smallest.capacity {
     report.asked is some(section) and any i in 0..types.size { section.rows[i + 1][3] == "missed" }
+  }
+}
+
+// The same holds of the link for every hour, and the report names an hour that needs its last
+// channel.
+pub proof fn advice_for_every_hour_is_consistent(
+  added: PeriodReport,
+  types: [CallType],
+  whole: Period,
+  capacity: Size?,
+  with_fractions: Bool,
+) {
+  require is_period_for(whole, targets_of(types), capacity)
+  require shows_period(added, types, whole, with_fractions)
+  claim every i in 0..types.size { added.smallest.rows[i + 1][3] == "met" }
+  claim (added.first_miss is none) == (whole.smallest.capacity == 0)
+  claim if capacity is some(asked) and asked < whole.smallest.capacity {
+    added.asked is some(section) and any i in 0..types.size { section.rows[i + 1][3] == "missed" }
+  }
+
+  survey.counts_agree(whole.smallest, whole.hours, targets_of(types))
+  if whole.asked is some(asked) { survey.counts_agree(asked, whole.hours, targets_of(types)) }
+  prove if whole.smallest.capacity > 0 {
+    not period.serves_every_hour(whole.hours, targets_of(types), whole.smallest.capacity - 1)
   }
 }
 
@@ -180,6 +209,8 @@ fn odds_row(call_type: CallType, shown: Link, with_fractions: Bool) -> List<Text
 }
 
 fn period_report(types: [CallType], whole: Period, with_fractions: Bool) -> PeriodReport {
+  claim shows_period(result, types, whole, with_fractions)
+
   PeriodReport {
     asked: whole.asked.map(asked => period_judgment(types, whole, asked, with_fractions)),
     smallest: period_recommendation(types, whole, with_fractions),
@@ -193,6 +224,8 @@ fn period_judgment(
   asked: Survey,
   with_fractions: Bool,
 ) -> Section {
+  claim shows_period_judgment(result, types, whole, asked, with_fractions)
+
   is_enough = asked.hours_missed == 0
   verdict = if is_enough {
     "meets every target in all"
@@ -212,6 +245,8 @@ fn period_judgment(
 }
 
 fn period_recommendation(types: [CallType], whole: Period, with_fractions: Bool) -> Section {
+  claim shows_period_recommendation(result, types, whole, with_fractions)
+
   (count, size) = (whole.hours.size.with_commas(), channels(whole.smallest.capacity))
   Section {
     heading: "The smallest link that meets every target in all {count} hours has {size}.\n",
@@ -220,6 +255,8 @@ fn period_recommendation(types: [CallType], whole: Period, with_fractions: Bool)
 }
 
 fn missed_hour(types: [CallType], missed: Hour) -> Section {
+  claim shows_missed_hour(result, types, missed)
+
   start = timestamp(missed.start)
   Section {
     heading: "One channel fewer first misses a target in the hour that starts at {start}.\n",
@@ -233,6 +270,8 @@ fn outcome_table(
   shown: Survey,
   with_fractions: Bool,
 ) -> List<List<Text>> {
+  claim shows_outcomes(result, types, hours, shown, with_fractions)
+
   var rows: List<List<Text>> = [
     ["type", "refused", "target", "verdict", "hours missed", "worst hour"],
   ]
@@ -250,6 +289,8 @@ fn outcome_row(
   outcome: Outcome,
   with_fractions: Bool,
 ) -> List<Text> {
+  claim is_outcome_row(result, call_type, hours, outcome, with_fractions)
+
   var row: List<Text> = [
     call_type.name,
     outcome.worst_odds.percent(),

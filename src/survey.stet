@@ -77,6 +77,21 @@ pub spec fn is_survey_of(survey: Survey, hours: [Hour], targets: [Target]) -> Bo
       == hours.find_where(hour => capacity > 0 and not is_enough(hour.loads, targets, capacity - 1))
 }
 
+// No miss is hidden: the total and some type's own count both show it.
+pub proof fn counts_agree(survey: Survey, hours: [Hour], targets: [Target]) {
+  require is_survey_of(survey, hours, targets)
+  require every hour in hours { hour.loads.size == targets.size }
+  claim (survey.hours_missed == 0)
+    == every hour in hours { is_enough(hour.loads, targets, survey.capacity) }
+  claim (survey.hours_missed == 0)
+    == every i in 0..targets.size { survey.outcomes[i].hours_missed == 0 }
+
+  prove every i in 0..targets.size {
+    (survey.outcomes[i].hours_missed == 0)
+      == every hour in hours { is_no_worse(hour, survey.capacity, i, targets[i]) }
+  }
+}
+
 spec fn is_weighing_of(weighed: Weighed, loads: [Load], targets: [Target], capacity: Int) -> Bool {
   weighed.odds.size == targets.size
     and loads.size == targets.size
