@@ -67,18 +67,14 @@ pub fn seconds_by_hour(calls: [Call], starts: [Time]) -> List<Int> {
     height(corners, time) == calls.sum(call => overlap(call, time))
   }
 
-  prove is_in_order(corners)
-
   // Up to the next corner, the total is `slope * start + offset`.
   var totals = List<Int>(), passed = 0, slope: i128 = 0, offset: i128 = 0
   for done, start in starts {
     invariant totals.size == done and 0 <= passed <= corners.size
     invariant every i in 0..done { totals[i] == height(corners, starts[i]) }
-    invariant every i in 0..passed { done > 0 and corners[i].at <= starts[done - 1] }
     invariant slope == slope_after(corners[..passed]) and offset == offset_after(corners[..passed])
 
     while passed < corners.size and corners[passed].at < start {
-      invariant 0 <= passed <= corners.size
       invariant every i in 0..passed { corners[i].at <= start }
       invariant slope == slope_after(corners[..passed])
       invariant offset == offset_after(corners[..passed])

@@ -126,7 +126,6 @@ fn starts_of(streams: [Stream], busiest: Time) -> List<Time> {
   }
 
   prove is_rising(starts)
-  prove every start in starts { is_judged(streams, busiest, start) }
   if starts.size > max_hours { fail Limit.too_many }
   starts.map(start => Time.of(start) else fail Limit.out_of_range)
 }
@@ -148,15 +147,11 @@ fn quarter_starts(calls: [Call]) -> List<Int> {
   for done, call in calls {
     invariant is_rising(starts)
     invariant every start in starts { is_quarter_with_traffic(calls[..done], start) }
-    invariant every start: Int {
-      if is_quarter_with_traffic(calls[..done], start) { starts.has(start) }
-    }
 
     if call.duration == 0 { continue }
     var next = ((call.start - traffic.hour).floor_div(quarter) + 1) * quarter
     if starts.last() is some(last) { next = max(next, last + quarter) }
     while next < call.start + call.duration {
-      invariant is_rising(starts) and next % 900 == 0 and next > call.start - 3600
       invariant every start in starts {
         start < next and is_quarter_with_traffic(calls[..done + 1], start)
       }

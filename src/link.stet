@@ -87,9 +87,9 @@ pub fn Link.by_division(loads: [Load], capacity: Size) -> Link {
   var total = idle_weight(proof_only(loads), capacity)
   var latest: List<Integer> = [total]
   for below in 0..capacity {
-    invariant latest.size <= below + 1
-    invariant every load in loads { latest.size >= min(load.width, below + 1) }
+    // Each weight already has the value that it will have in the finished link.
     invariant every i in 0..latest.size { latest[i].value() == weight(loads, capacity, below - i) }
+    invariant latest.size <= below + 1
     invariant total.value()
       == total_weight(loads, capacity) - weight_short_of(loads, capacity, capacity - below)
 

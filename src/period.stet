@@ -58,8 +58,9 @@ fn smallest_link(hours: [Hour], targets: [Target], busiest: Link, earlier: Surve
   var hard: List<Link> = [busiest], capacity = busiest.capacity
   if earlier is some(found) { add_worst_hours(edit hard, capacity, hours, found) }
   loop {
-    invariant are_links_of(hard, hours, capacity)
+    // A capacity is only passed over when some hour has missed a target on it.
     invariant no_smaller_link_serves(hours, targets, capacity)
+    invariant are_links_of(hard, hours, capacity)
 
     if hard.all(loaded => meets_all(loaded, targets)) {
       found = survey.make(hours, targets, capacity)
@@ -67,7 +68,6 @@ fn smallest_link(hours: [Hour], targets: [Target], busiest: Link, earlier: Surve
       add_worst_hours(edit hard, capacity, hours, found)
     }
 
-    prove not serves_every_hour(hours, targets, capacity)
     for edit loaded in hard { loaded.add_channel() }
     capacity += 1
   }

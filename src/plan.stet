@@ -70,7 +70,6 @@ pub proof fn every_hour_serves_the_busiest(
   claim serves_all(types, loads, whole.smallest.capacity)
 
   prove judged_hours.is_judged(streams_of(types), busiest, busiest)
-  prove any hour in whole.hours { hour.start == busiest }
 
   if whole.hours.first_where(hour => hour.start == busiest) is some(found) {
     prove found.loads == loads

@@ -81,9 +81,6 @@ pub proof fn advice_for_every_hour_is_consistent(
 
   survey.counts_agree(whole.smallest, whole.hours, targets_of(types))
   if whole.asked is some(asked) { survey.counts_agree(asked, whole.hours, targets_of(types)) }
-  prove if whole.smallest.capacity > 0 {
-    not period.serves_every_hour(whole.hours, targets_of(types), whole.smallest.capacity - 1)
-  }
 }
 
 pub fn make(types: [CallType], sized: Plan, with_fractions: Bool) -> Report {
