@@ -49,6 +49,7 @@ pub spec fn is_plan_for(plan: Plan, types: [CallType], capacity: Size?) -> Bool 
     and (every smaller in 0..plan.smallest.capacity { not serves_all(types, loads, smaller) })
     and (if plan.every_hour is some(whole) {
       are_hours_of(whole.hours, streams_of(types), plan.hour_start)
+        and whole.hours.size <= 40_000
         and is_period_for(whole, targets_of(types), capacity)
     })
     and if plan.asked is some(asked) {
