@@ -43,6 +43,9 @@ offset such as `+01:00`. Starts and durations are in whole seconds.
     type,start,duration
     voice,2027-01-04T08:12:40Z,310
 
+The records are taken to be complete, and to be the whole demand. Calls that are missing from them,
+or that a full link refused and never recorded, make the odds look too good.
+
 The exit code is 0 for a report, whatever its verdict, 1 for records that can't be used, 2 for a
 wrong command line or a file that can't be read, and 3 if the report was lost.
 
@@ -50,6 +53,42 @@ Five million calls take about 2 seconds and 800 MB. Exact odds take time that gr
 of the capacity, and with the widest type. With calls up to 30 channels wide, a link of 10,000
 channels takes under a second, and one of 100,000 about a minute. With calls 672 channels wide, a
 link of 13,000 takes about half a minute.
+
+## Every hour
+
+A quieter hour with more wide calls can need a larger link than the busiest hour does. `--every-hour`
+finds one that serves the whole period. Take six hour-long voice calls at 09:00, for which 16
+channels are enough, and one hour-long video call at 15:00. Then
+
+    tmp/main types.csv calls.csv --capacity 16 --every-hour
+
+prints the usual report, and after it
+
+    A link of 16 channels misses a target in 5 of 14 hours.
+    type    refused  target  verdict  hours missed  worst hour
+    voice   0.0334%      1%  met                 0  2027-01-04T09:00:00Z
+    video  20.0000%      5%  missed              5  2027-01-04T15:00:00Z
+
+    The smallest link that meets every target in all 14 hours has 25 channels.
+    type    refused  target  verdict  hours missed  worst hour
+    voice  <0.0001%      1%  met                 0  2027-01-04T09:00:00Z
+    video   1.5385%      5%  met                 0  2027-01-04T15:00:00Z
+
+    One channel fewer first misses a target in the hour that starts at 2027-01-04T15:00:00Z.
+    type   channels  seconds  erlangs  exactly
+    voice         1        0   0.0000  0
+    video         6     3600   1.0000  1
+
+Each chance is the type's highest in any judged hour. Those are the busiest hour, and every hour that
+starts at :00, :15, :30 or :45 UTC and holds a second of a call. **Judged hours overlap,** so their
+counts aren't lengths of time: the 5 that are missed here all fall between 14:30 and 16:30.
+
+Records with more than 40,000 such hours, which is about 416 days of traffic, or with one that starts
+outside the years 0 to 9999, are refused with exit code 1.
+
+The time that's given above for one link is spent again for each hour. On four cores, a month of
+600,000 calls, up to 30 channels wide and needing about 400 channels, takes under 2 seconds with
+three to five types, and 4 to 10 seconds with thirty. With three types, 40,000 hours take about 16.
 
 ## What's proved
 
@@ -85,9 +124,22 @@ Reporting:
 - The recommended link never shows a "missed", and a smaller link always shows one.
 - Decimals and percentages are the exact values, rounded as NOTES.md says.
 
+With `--every-hour`:
+
+- Every hour that should be judged is judged once, with its own loads, and no other is.
+- The link for every hour meets every target in all of them at once, and no smaller link does.
+- A type's printed chance is that of its printed worst hour. No judged hour is worse for it, and
+  every earlier one is better.
+- The counts of missed hours and the verdicts come from the exact odds. An hour counts once in the
+  heading, however many types miss in it.
+- The last section has the earliest hour that one channel fewer misses, and that hour's loads. It's
+  left out only for a link of 0 channels.
+- The option refuses records exactly when their hours break one of the two limits. Which seconds
+  begin the year 0 and end the year 9999 is only tested.
+
 The proofs rely on what Stet's libraries claim about CSV, timestamps and big integers. They cover
 runs that finish without failing a run-time check. They don't say that the recurrence suits your
-traffic, or that the link is large enough in any other hour (see NOTES.md).
+traffic, or that the link is large enough in an hour that wasn't judged.
 
 ## What's checked at run time
 
@@ -100,9 +152,10 @@ Indexes and overflow are checked too. If a check fails, the command stops with n
 - That a fraction is in *lowest* terms.
 - Parsing the command line, getting the files' bytes, and the errors' words, line numbers and exit
   codes.
+- That hours beyond a limit are refused before any link is sized.
 - That the calculation finishes, and that valid files never fail a run-time check.
 - That the reason given when a larger link misses a target is true. When it's shown is proved.
 
 The tests also compare whole reports, on generated files, with trying every second as the hour's
 start and listing every mix of calls. A script compares the built program with a separate
-calculation on a million records.
+calculation on a million records, and on every hour of a month.
