@@ -21,6 +21,12 @@ spec fn is_next_outcome(
     }
 }
 
+proof fn order_is_transitive(refused: Int, total: Int, low: Fraction, high: Fraction) {
+  require total > 0, is_above(high, low)
+  require refused * low.denominator.value() <= low.numerator.value() * total
+  claim refused * high.denominator.value() < high.numerator.value() * total
+}
+
 proof fn better_than_higher_odds(
   hour: Hour,
   capacity: Int,
@@ -32,6 +38,10 @@ proof fn better_than_higher_odds(
   claim is_better(hour, capacity, index, high) and is_no_worse(hour, capacity, index, high)
 
   link.odds_make_sense(hour.loads, capacity, 0, 0)
+  refused = weight_short_of(hour.loads, capacity, hour.loads[index].width)
+
+  // The rest is plain arithmetic, which is much quicker to prove apart from the recurrence.
+  order_is_transitive(refused, total_weight(hour.loads, capacity), low, high)
 }
 
 proof fn outcome_takes_an_hour(
