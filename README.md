@@ -58,7 +58,7 @@ link of 13,000 takes about half a minute.
 
 A quieter hour with more wide calls can need a larger link than the busiest hour does. `--every-hour`
 finds one that serves the whole period. Take six hour-long voice calls at 09:00, for which 16
-channels are enough, and one hour-long video call at 15:00. Then
+channels are enough, and one hour-long video call, six channels wide, at 15:00. Then
 
     tmp/main types.csv calls.csv --capacity 16 --every-hour
 
