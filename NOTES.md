@@ -1,9 +1,7 @@
 # Notes
 
 ## Open questions
-- **Does the busiest hour count toward the limit of 40,000 hours?** Here it does, so no report counts
-  more than 40,000. Records with exactly 40,000 hours on the quarters are refused if the busiest hour
-  isn't one of them.
+None.
 
 ## Rules that must always hold
 1. No hour in the records is busier than the one that's reported.
@@ -18,6 +16,10 @@
 8. No judged hour is left out or counted twice, and none gives a type worse odds than the worst
    that's printed.
 9. Rounding never decides a count of hours or a worst hour.
+10. The channels of an order are exactly its trunks times the trunk's size.
+11. An order's link meets every type's target at once, and no link of fewer trunks does. The order
+    for the whole period does so in every judged hour.
+12. `--trunk` only adds its lines, and changes no other line of the report.
 
 ## Other rules
 - The busiest hour is any 3,600 seconds in a row, and needn't start on the clock.
@@ -41,6 +43,9 @@
 - `--every-hour` judges the busiest hour, and each hour that starts on a quarter hour of UTC and holds
   a second of a call. A tie for a type's worst hour goes to the earliest.
 - It refuses more than 40,000 judged hours, or one that starts outside the years 0 to 9999, before
-  any link is sized. If both limits are broken, the error names the first.
+  any link is sized. The busiest hour counts toward the 40,000. If both limits are broken, the error
+  names the first.
+- An order isn't always the smallest link rounded up to whole trunks. If that many trunks would miss
+  a target, the order is for the next number that doesn't.
 - Decimals are rounded to four places, with a half going up. A chance that would round to 0% or 100%
   without being so is printed as <0.0001% or >99.9999%.
