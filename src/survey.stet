@@ -9,7 +9,7 @@ import ./traffic { Load }
 part proofs/survey
 
 // How many hours are weighed at once. It's enough to keep the cores busy, in little memory.
-const batch_size = 64
+pub const batch_size = 64
 
 // How one call type fares. `worst_hour` is the index of the earliest hour with its highest odds.
 pub data Outcome { worst_odds: Fraction, worst_hour: Size, hours_missed: Size }
