@@ -3,6 +3,7 @@ import cli
 import io
 import system
 import ./judged_hours { Limit }
+import ./order { TrunkSize }
 import ./plan { Plan, is_plan_for }
 import ./records { CallType, are_read_from }
 import ./report { Report, is_report_of }
@@ -23,10 +24,14 @@ data Options {
   capacity: Size?,        // also judge a link of this many channels
   exact: Bool,            // also print each chance as a fraction, which may be very long
   every_hour: Bool,       // also size the link for every hour, and not just the busiest
+  trunk: TrunkSize?,      // also say how many trunks of this many channels to order
 }
 
 Options is cli.Cli {
-  types as "TYPES", calls as "CALLS", capacity as "-c --capacity CHANNELS"
+  types as "TYPES",
+  calls as "CALLS",
+  capacity as "-c --capacity CHANNELS",
+  trunk as "--trunk CHANNELS"
 }
 
 type BadInput { message: Text }
@@ -71,7 +76,7 @@ fn run(options: Options) -> Report {
   claim if succeeds {
     any read_records(given) returned types {
       given == options and any sized: Plan {
-        is_plan_for(sized, types, options.capacity)
+        is_plan_for(sized, types, options.capacity, options.trunk)
           and (sized.every_hour is not none) == options.every_hour
           and is_report_of(result, types, sized, options.exact)
       }
@@ -83,7 +88,7 @@ fn run(options: Options) -> Report {
   }
 
   types = read_records(options)
-  sized = plan.make(types, options.capacity, options.every_hour)
+  sized = plan.make(types, options.capacity, options.every_hour, options.trunk)
     else fail BadInput { message: "there's no busiest hour, because no call lasts a second" }
   report.make(types, sized, options.exact)
 }

@@ -2,6 +2,7 @@
 import parallel
 import ./judged_hours { Hour }
 import ./link { Link }
+import ./period { serves_every_hour }
 import ./sizing { Target }
 import ./survey { batch_size }
 import ./traffic { Load }
@@ -12,6 +13,14 @@ pub type TrunkSize = Int where it >= 1
 pub data Order { trunks: Size, trunk_size: TrunkSize }
 
 pub fn Order.channels(self) -> Int { @trunks * @trunk_size }
+
+// These trunks serve every hour, and no fewer do.
+pub spec fn is_order_for(order: Order, hours: [Hour], targets: [Target]) -> Bool {
+  serves_every_hour(hours, targets, order.trunks * order.trunk_size)
+    and every fewer in 0..order.trunks {
+      not serves_every_hour(hours, targets, fewer * order.trunk_size)
+    }
+}
 
 // `smallest` is the capacity of the smallest link that serves all these hours.
 pub fn make(hours: [Hour], targets: [Target], smallest: Size, trunk_size: TrunkSize) -> Order {

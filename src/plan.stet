@@ -1,15 +1,23 @@
 // Sizes the link for the busiest hour of the records, and weighs the one that the user asked about.
-// On request, it does the same for every hour.
+// On request, it does the same for every hour, and works out how many trunks to order.
 import ./busy_hour { channel_seconds, has_begun }
-import ./judged_hours { Limit, are_hours_of, has_one_out_of_range, has_too_many }
+import ./judged_hours { Hour, Limit, are_hours_of, has_one_out_of_range, has_too_many }
 import ./link { Link }
+import ./order { Order, TrunkSize, is_order_for }
 import ./period { Period, is_period_for }
 import ./records { CallType }
 import ./sizing { Target, is_within }
 import ./traffic { Load, Stream, Time, overlap }
 
 // Each link has one load for each call type, in the same order.
-pub data Plan { hour_start: Time, smallest: Link, asked: Link?, every_hour: Period? }
+pub data Plan {
+  hour_start: Time,
+  smallest: Link,
+  asked: Link?,
+  hour_order: Order?,
+  every_hour: Period?,
+  period_order: Order?,
+}
 
 pub spec fn streams_of(types: [CallType]) -> [Stream] { types.map(call_type => call_type.stream) }
 
@@ -41,12 +49,36 @@ pub spec fn serves_all(types: [CallType], loads: [Load], capacity: Int) -> Bool 
   }
 }
 
-pub spec fn is_plan_for(plan: Plan, types: [CallType], capacity: Size?) -> Bool {
+// Given a trunk's size, each smallest link has an order for the fewest such trunks that will do.
+pub spec fn has_orders(plan: Plan, types: [CallType], trunk_size: TrunkSize?) -> Bool {
+  size = trunk_size else return plan.hour_order is none and plan.period_order is none
+  for_hour = plan.hour_order else return false
+  for_hour.trunk_size == size
+    and serves_all(types, plan.smallest.loads, for_hour.trunks * size)
+    and (every fewer in 0..for_hour.trunks {
+      not serves_all(types, plan.smallest.loads, fewer * size)
+    })
+    and if plan.every_hour is some(whole) {
+      plan.period_order is some(for_period)
+        and for_period.trunk_size == size
+        and is_order_for(for_period, whole.hours, targets_of(types))
+    } else {
+      plan.period_order is none
+    }
+}
+
+pub spec fn is_plan_for(
+  plan: Plan,
+  types: [CallType],
+  capacity: Size?,
+  trunk_size: TrunkSize?,
+) -> Bool {
   loads = plan.smallest.loads
   is_busiest_hour(streams_of(types), plan.hour_start)
     and are_loads_of(loads, types, plan.hour_start)
     and serves_all(types, loads, plan.smallest.capacity)
     and (every smaller in 0..plan.smallest.capacity { not serves_all(types, loads, smaller) })
+    and has_orders(plan, types, trunk_size)
     and (if plan.every_hour is some(whole) {
       are_hours_of(whole.hours, streams_of(types), plan.hour_start)
         and whole.hours.size <= 40_000
@@ -79,9 +111,14 @@ pub proof fn every_hour_serves_the_busiest(
 
 // `capacity` is the size of the link that the user asked about. Returns none if no call lasts a
 // second.
-pub fn make(types: [CallType], capacity: Size?, every_hour: Bool = false) -> Plan? {
+pub fn make(
+  types: [CallType],
+  capacity: Size?,
+  every_hour: Bool = false,
+  trunk_size: TrunkSize? = none,
+) -> Plan? {
   claim if succeeds and result is some(plan) {
-    is_plan_for(plan, types, capacity) and (plan.every_hour is not none) == every_hour
+    is_plan_for(plan, types, capacity, trunk_size) and (plan.every_hour is not none) == every_hour
   }
 
   claim if succeeds and result is none {
@@ -115,9 +152,17 @@ pub fn make(types: [CallType], capacity: Size?, every_hour: Bool = false) -> Pla
     }
   }
 
+  busiest = Hour { start: hour_start, loads }
+  whole = hours.map(judged => period.make(judged, targets, smallest, capacity))
   Plan {
     hour_start,
-    every_hour: hours.map(judged => period.make(judged, targets, smallest, capacity)),
+    hour_order: trunk_size.map(size => order.make([busiest], targets, smallest.capacity, size)),
+    period_order: if whole is some(sized) and trunk_size is some(size) {
+      order.make(sized.hours, targets, sized.smallest.capacity, size)
+    } else {
+      none
+    },
+    every_hour: whole,
     smallest,
     asked: capacity.map(size => Link(loads, size)),
   }

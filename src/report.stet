@@ -4,6 +4,7 @@ import unicode
 import ./fraction { Fraction, as_percent, four_places, spells_fraction }
 import ./judged_hours { Hour }
 import ./link { Link, total_weight, weight_short_of }
+import ./order { Order, TrunkSize }
 import ./period { Period, is_period_for }
 import ./plan { Plan, is_plan_for, serves_all, targets_of }
 import ./records { CallType }
@@ -33,9 +34,12 @@ pub spec fn is_report_of(
   with_fractions: Bool,
 ) -> Bool {
   shows_hour(report.busiest_hour, types, sized)
-    and shows_recommendation(report.smallest, types, sized.smallest, with_fractions)
+    and shows_recommendation(
+      report.smallest, types, sized.smallest, sized.hour_order, with_fractions,
+    )
     and (if sized.every_hour is some(whole) {
-      report.every_hour is some(added) and shows_period(added, types, whole, with_fractions)
+      report.every_hour is some(added)
+        and shows_period(added, types, whole, sized.period_order, with_fractions)
     } else {
       report.every_hour is none
     })
@@ -53,9 +57,11 @@ pub proof fn advice_is_consistent(
   types: [CallType],
   sized: Plan,
   capacity: Size?,
+  trunk_size: TrunkSize?,
   with_fractions: Bool,
 ) {
-  require is_plan_for(sized, types, capacity), is_report_of(report, types, sized, with_fractions)
+  require is_plan_for(sized, types, capacity, trunk_size)
+  require is_report_of(report, types, sized, with_fractions)
   claim every i in 0..types.size { report.smallest.rows[i + 1][3] == "met" }
   claim if capacity is some(asked) and asked < sized.smallest.capacity {
     report.asked is some(section) and any i in 0..types.size { section.rows[i + 1][3] == "missed" }
@@ -68,11 +74,12 @@ pub proof fn advice_for_every_hour_is_consistent(
   added: PeriodReport,
   types: [CallType],
   whole: Period,
+  ordered: Order?,
   capacity: Size?,
   with_fractions: Bool,
 ) {
   require is_period_for(whole, targets_of(types), capacity)
-  require shows_period(added, types, whole, with_fractions)
+  require shows_period(added, types, whole, ordered, with_fractions)
   claim every i in 0..types.size { added.smallest.rows[i + 1][3] == "met" }
   claim (added.first_miss is none) == (whole.smallest.capacity == 0)
   claim if capacity is some(asked) and asked < whole.smallest.capacity {
@@ -93,8 +100,10 @@ pub fn make(types: [CallType], sized: Plan, with_fractions: Bool) -> Report {
     asked: sized.asked.map(
       asked => judgment(types, asked, sized.smallest.capacity, with_fractions)
     ),
-    smallest: recommendation(types, sized.smallest, with_fractions),
-    every_hour: sized.every_hour.map(whole => period_report(types, whole, with_fractions)),
+    smallest: recommendation(types, sized.smallest, sized.hour_order, with_fractions),
+    every_hour: sized.every_hour.map(
+      whole => period_report(types, whole, sized.period_order, with_fractions)
+    ),
   }
 }
 
@@ -170,16 +179,30 @@ fn judgment(types: [CallType], asked: Link, smallest: Size, with_fractions: Bool
 const smaller_link_does =
   "A smaller link does: this one lets in more calls of some widths, which crowd out the others.\n"
 
-fn recommendation(types: [CallType], smallest: Link, with_fractions: Bool) -> Section {
-  claim shows_recommendation(result, types, smallest, with_fractions)
+fn recommendation(
+  types: [CallType],
+  smallest: Link,
+  ordered: Order?,
+  with_fractions: Bool,
+) -> Section {
+  claim shows_recommendation(result, types, smallest, ordered, with_fractions)
 
   Section {
     heading: "The smallest link that meets every target has {channels(smallest.capacity)}.\n",
     rows: odds_table(types, smallest, with_fractions),
+    footer: order_line(ordered),
   }
 }
 
-fn channels(capacity: Size) -> Text {
+fn order_line(ordered: Order?) -> Text {
+  claim shows_order(result, ordered)
+
+  shown = ordered else return ""
+  trunks = shown.trunks.with_noun("trunk", "trunks")
+  "Order {trunks} of {channels(shown.trunk_size)}, for a link of {channels(shown.channels())}.\n"
+}
+
+fn channels(capacity: Int) -> Text {
   claim result == in_channels(capacity)
 
   capacity.with_noun("channel", "channels")
@@ -205,12 +228,17 @@ fn odds_row(call_type: CallType, shown: Link, with_fractions: Bool) -> List<Text
   row
 }
 
-fn period_report(types: [CallType], whole: Period, with_fractions: Bool) -> PeriodReport {
-  claim shows_period(result, types, whole, with_fractions)
+fn period_report(
+  types: [CallType],
+  whole: Period,
+  ordered: Order?,
+  with_fractions: Bool,
+) -> PeriodReport {
+  claim shows_period(result, types, whole, ordered, with_fractions)
 
   PeriodReport {
     asked: whole.asked.map(asked => period_judgment(types, whole, asked, with_fractions)),
-    smallest: period_recommendation(types, whole, with_fractions),
+    smallest: period_recommendation(types, whole, ordered, with_fractions),
     first_miss: whole.smallest.first_miss_below.map(at => missed_hour(types, whole.hours[at])),
   }
 }
@@ -241,13 +269,19 @@ fn period_judgment(
   }
 }
 
-fn period_recommendation(types: [CallType], whole: Period, with_fractions: Bool) -> Section {
-  claim shows_period_recommendation(result, types, whole, with_fractions)
+fn period_recommendation(
+  types: [CallType],
+  whole: Period,
+  ordered: Order?,
+  with_fractions: Bool,
+) -> Section {
+  claim shows_period_recommendation(result, types, whole, ordered, with_fractions)
 
   (count, size) = (whole.hours.size.with_commas(), channels(whole.smallest.capacity))
   Section {
     heading: "The smallest link that meets every target in all {count} hours has {size}.\n",
     rows: outcome_table(types, whole.hours, whole.smallest, with_fractions),
+    footer: order_line(ordered),
   }
 }
 

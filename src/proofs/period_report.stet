@@ -5,9 +5,10 @@ spec fn shows_period(
   added: PeriodReport,
   types: [CallType],
   whole: Period,
+  ordered: Order?,
   with_fractions: Bool,
 ) -> Bool {
-  shows_period_recommendation(added.smallest, types, whole, with_fractions)
+  shows_period_recommendation(added.smallest, types, whole, ordered, with_fractions)
     and (if whole.asked is some(asked) {
       added.asked is some(section)
         and shows_period_judgment(section, types, whole, asked, with_fractions)
@@ -55,13 +56,14 @@ spec fn shows_period_recommendation(
   section: Section,
   types: [CallType],
   whole: Period,
+  ordered: Order?,
   with_fractions: Bool,
 ) -> Bool {
   (count, size) = (decimal_with_commas(whole.hours.size), in_channels(whole.smallest.capacity))
   section.heading
       == "The smallest link that meets every target in all " + count + " hours has " + size + ".\n"
     and shows_outcomes(section.rows, types, whole.hours, whole.smallest, with_fractions)
-    and section.footer == ""
+    and shows_order(section.footer, ordered)
 }
 
 spec fn shows_missed_hour(section: Section, types: [CallType], missed: Hour) -> Bool {

@@ -56,12 +56,21 @@ spec fn shows_recommendation(
   section: Section,
   types: [CallType],
   smallest: Link,
+  ordered: Order?,
   with_fractions: Bool,
 ) -> Bool {
   section.heading
       == "The smallest link that meets every target has " + in_channels(smallest.capacity) + ".\n"
     and shows_odds(section.rows, types, smallest, with_fractions)
-    and section.footer == ""
+    and shows_order(section.footer, ordered)
+}
+
+// The channels of an order are exactly its trunks times the trunk's size.
+spec fn shows_order(line: [u8], ordered: Order?) -> Bool {
+  shown = ordered else return line == ""
+  trunks = decimal_with_commas(shown.trunks) + if shown.trunks == 1 { " trunk" } else { " trunks" }
+  (size, total) = (in_channels(shown.trunk_size), in_channels(shown.trunks * shown.trunk_size))
+  line == "Order " + trunks + " of " + size + ", for a link of " + total + ".\n"
 }
 
 spec fn in_channels(count: Int) -> [u8] {
