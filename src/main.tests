@@ -209,8 +209,20 @@ fn Case.odds_table(self, loads: [Load], capacity: Int) -> Text {
   text
 }
 
+// Tries 0, 1, 2... trunks, given the loads of each hour that they have to serve.
+fn Case.order_line(self, hours: [List<Load>], trunk_size: Int?) -> Text {
+  size = trunk_size else return ""
+  var trunks = 0, total = 0
+  while not hours.all(loads => @is_enough(loads, total)) {
+    (trunks, total) = (trunks + 1, total + size)
+  }
+
+  "Order {trunks.with_noun("trunk")} of {size.with_noun("channel")}, "
+    + "for a link of {total.with_noun("channel")}.\n"
+}
+
 // The report by the slow models, with one space between columns.
-fn Case.report(self) -> Text? {
+fn Case.report(self, trunk_size: Int?) -> Text? {
   start = try model.busiest_hour(@streams, 18_000 + 5400)
   var text = "The busiest hour starts at {clock(start, 0)}Z.\n", loads = List<Load>()
   text += "type channels seconds erlangs exactly\n"
@@ -238,7 +250,7 @@ fn Case.report(self) -> Text? {
   }
 
   text += "\nThe smallest link that meets every target has {smallest.with_noun("channel")}.\n"
-  text + @odds_table(loads, smallest)
+  text + @odds_table(loads, smallest) + @order_line([loads], trunk_size)
 }
 
 fn Case.outcome_table(self, hours: [Hour], capacity: Int) -> Text {
@@ -265,7 +277,7 @@ fn start_of(hour: Hour) -> Text {
 }
 
 // What --every-hour adds to the report, in the same form.
-fn Case.added_sections(self) -> Text {
+fn Case.added_sections(self, trunk_size: Int?) -> Text {
   busiest = model.busiest_hour(@streams, 18_000 + 5400) else panic("there's a report")
   hours = model.hours_to_judge(@streams, busiest, 18_000 + 5400)
   var smallest = 0
@@ -280,6 +292,7 @@ fn Case.added_sections(self) -> Text {
 
   text += "\nThe smallest link that meets every target in all {hours.size} hours "
   text += "has {smallest.with_noun("channel")}.\n{@outcome_table(hours, smallest)}"
+  text += @order_line(hours.map(hour => hour.loads), trunk_size)
   if smallest == 0 { return text }
 
   first =
@@ -298,6 +311,7 @@ test "the whole report agrees with the slow models" (
   types: [(u8, u16); 3],
   calls: DrawnCalls,
   capacity: u8,
+  trunk: u8,
   is_coarse: Bool,
 ) with scenarios {
   var case = Case { streams: [], targets: [], capacity: capacity % 16 }
@@ -316,16 +330,23 @@ test "the whole report agrees with the slow models" (
     calls_text += "{call.duration},{names[kind % 3]},{local}\n"
   }
 
+  trunk_size: Int? = each(none, 1 + Int(trunk) % 16)
+  trunk_option = trunk_size.map(size => " --trunk {size}") else ""
   with_tool(() => {
     write_file("types", types_text)
-    usual = case.report()
+    usual = case.report(trunk_size)
     for option in ["", " --every-hour"] {
-      ended = run_command("types - --exact -c {case.capacity}{option}", input: calls_text)
+      ended =
+        run_command("types - --exact -c {case.capacity}{trunk_option}{option}", input: calls_text)
       stdout = ended.stdout.split('\n').map(line => line.words().list().join(" ")).join("\n")
       expect CommandResult { ..ended, stdout }
         == if usual is some(expected) {
           CommandResult {
-            stdout: if option == "" { expected } else { expected + case.added_sections() },
+            stdout: if option == "" {
+              expected
+            } else {
+              expected + case.added_sections(trunk_size)
+            },
           }
         } else {
           refused(1, "there's no busiest hour, because no call lasts a second")
@@ -871,6 +892,20 @@ test "an order's channels have commas" with scenarios {
     Order 1 trunk of 2,016 channels, for a link of 2,016 channels.
     """
   check_trunk("calls", 2016, "voice,1,1%", "voice,2027-01-04T09:00:00Z,3600", expected)
+}
+
+// Eight channels let in a video call at 15:00, which leaves none for voice.
+test "an order passes over a link that's large enough but misses a target" with scenarios {
+  with_tool(() => {
+    write_file("types", "type,channels,target\nvoice,1,1%\nvideo,8,100%\n")
+    (voice, video) = ("voice,2027-01-04T09:00:00Z,3600\n", "video,2027-01-04T15:00:00Z,300\n")
+    one = "Order 1 trunk of 8 channels, for a link of 8 channels."
+    two = "Order 2 trunks of 8 channels, for a link of 16 channels."
+    (voice_calls, for_busiest) = each((2, one), (0, two))
+    write_file("calls", "type,start,duration\n{voice.repeat(voice_calls)}{video}")
+    output = run_command("types calls --every-hour --trunk 8").stdout
+    expect output.lines().filter(line => line.starts_with("Order ")) == [for_busiest, two]
+  })
 }
 
 test "a count of trunks has commas too" with scenarios {

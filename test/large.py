@@ -116,26 +116,29 @@ def outcome_table(odds):
     return rows
 
 
-def check_every_hour(calls, too_few):
+def check_every_hour(calls, too_few, trunk):
     hours = judged_hours(calls)
     links = []
     for odds in zip(*map(odds_by_capacity, hours.values())):
         links.append(dict(zip(hours, odds)))
-        if not missed_hours(links[-1]):
+        if (len(links) - 1) % trunk == 0 and not missed_hours(links[-1]):
             break
 
+    ordered = len(links) - 1
+    smallest = next(capacity for capacity, odds in enumerate(links) if not missed_hours(odds))
     count, missed = f"{len(hours):,} hours", len(missed_hours(links[too_few]))
-    first_miss = timestamp(missed_hours(links[-2])[0])
+    first_miss = timestamp(missed_hours(links[smallest - 1])[0])
     expected = [
         f"A link of {too_few} channels misses a target in {missed:,} of {count}.",
         *outcome_table(links[too_few]),
         "",
-        f"The smallest link that meets every target in all {count} has {len(links) - 1} channels.",
-        *outcome_table(links[-1]),
+        f"The smallest link that meets every target in all {count} has {smallest} channels.",
+        *outcome_table(links[smallest]),
+        f"Order {ordered // trunk} trunks of {trunk} channels, for a link of {ordered} channels.",
         "",
         f"One channel fewer first misses a target in the hour that starts at {first_miss}.",
     ]
-    lines = run(calls, "--every-hour", "--capacity", str(too_few))[18:-4]
+    lines = run(calls, "--every-hour", "--capacity", str(too_few), "--trunk", str(trunk))[19:-4]
     assert [" ".join(line.split()) for line in lines] == expected, (lines, expected)
 
 
@@ -144,4 +147,4 @@ check(make_calls(1_000_000, span=30 * 86_400), Fraction)
 # A link of nearly 10,000 channels, for which Python's fractions would be too slow.
 check(make_calls(100_000, span=3600), Decimal)
 # Every hour of a month, on a link of about 400 channels. Floats do, since no two odds are close.
-check_every_hour(make_calls(600_000, span=31 * 86_400, mean=450), too_few=350)
+check_every_hour(make_calls(600_000, span=31 * 86_400, mean=450), too_few=350, trunk=24)
