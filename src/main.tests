@@ -917,6 +917,15 @@ test "a count of trunks has commas too" with scenarios {
   })
 }
 
+test "a trunk that would take years to weigh is ordered at once" with scenarios {
+  with_tool(() => {
+    output = run_command("types calls --every-hour --trunk {Int.max_value()}").stdout
+    size = "9,223,372,036,854,775,807 channels"
+    one = "Order 1 trunk of {size}, for a link of {size}."
+    expect output.lines().filter(line => line.starts_with("Order ")) == [one, one]
+  })
+}
+
 test "a trunk's size has to be a whole number, at least 1" with scenarios {
   with_tool(() => {
     size = each(" 0", " -24", " 1.5", " 24.0", " 2,016", " T1", "=", "")

@@ -1,5 +1,6 @@
 // Finds the fewest whole trunks that, pooled into one link, meet every target.
 import parallel
+import ./headroom
 import ./judged_hours { Hour }
 import ./link { Link }
 import ./period { serves_every_hour }
@@ -43,6 +44,8 @@ fn serves_hours(hours: [Hour], targets: [Target], capacity: Int) -> Bool {
   parallel.map(hours, hour => serves(hour.loads, targets, capacity)).all(is_served => is_served)
 }
 
+// A trunk may be far larger than the traffic needs, and too large to weigh.
 fn serves(loads: [Load], targets: [Target], capacity: Int) -> Bool {
-  sizing.meets_all(Link.by_division(loads, capacity), targets)
+  headroom.is_ample(loads, targets, capacity)
+    or sizing.meets_all(Link.by_division(loads, capacity), targets)
 }

@@ -152,11 +152,11 @@ pub fn make(
     }
   }
 
-  busiest = Hour { start: hour_start, loads }
+  busiest = [Hour { start: hour_start, loads }]
   whole = hours.map(judged => period.make(judged, targets, smallest, capacity))
   Plan {
     hour_start,
-    hour_order: trunk_size.map(size => order.make([busiest], targets, smallest.capacity, size)),
+    hour_order: trunk_size.map(size => order.make(busiest, targets, smallest.capacity, size)),
     period_order: if whole is some(sized) and trunk_size is some(size) {
       order.make(sized.hours, targets, sized.smallest.capacity, size)
     } else {

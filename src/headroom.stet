@@ -1,0 +1,25 @@
+// Recognizes a link that's far larger than its traffic needs, without weighing its levels.
+//
+// Above twice the offered load, the recurrence gives a level at most half the largest weight that
+// it's made from. So the weights at least halve with each further width of the widest call.
+import big { Integer }
+import ./fraction { Fraction }
+import ./sizing { Target }
+import ./traffic { Load, hour }
+
+// Returns true only if the link meets every target. If it returns false, the link may still do so.
+pub fn is_ample(loads: [Load], targets: [Target], capacity: Int) -> Bool {
+  widest = loads.map(load => load.width).max() else return true
+  channel_seconds = loads.sum(load => i128(load.seconds) * load.width)
+
+  // No level from this one up has more than 1 / `parts` of all the weight.
+  var level = 2 * channel_seconds / hour + 1, parts = Integer.from_int(1)
+  while level + widest <= capacity {
+    odds_at_worst = Fraction { numerator: Integer.from_int(widest), denominator: copy parts }
+    if targets.all(target => odds_at_worst.is_at_most(target)) { return true }
+    level += widest
+    parts = parts.mul_int(2)
+  }
+
+  false
+}
