@@ -3,8 +3,8 @@ import parallel
 import ./headroom
 import ./judged_hours { Hour }
 import ./link { Link }
-import ./period { serves_every_hour }
-import ./sizing { Target }
+import ./period { no_smaller_link_serves, serves_every_hour }
+import ./sizing { Target, is_enough }
 import ./survey { batch_size }
 import ./traffic { Load }
 
@@ -18,22 +18,43 @@ pub fn Order.channels(self) -> Int { @trunks * @trunk_size }
 // These trunks serve every hour, and no fewer do.
 pub spec fn is_order_for(order: Order, hours: [Hour], targets: [Target]) -> Bool {
   serves_every_hour(hours, targets, order.trunks * order.trunk_size)
-    and every fewer in 0..order.trunks {
-      not serves_every_hour(hours, targets, fewer * order.trunk_size)
-    }
+    and no_fewer_serve(order, hours, targets)
+}
+
+pub spec fn no_fewer_serve(order: Order, hours: [Hour], targets: [Target]) -> Bool {
+  every fewer in 0..order.trunks {
+    not serves_every_hour(hours, targets, fewer * order.trunk_size)
+  }
 }
 
 // `smallest` is the capacity of the smallest link that serves all these hours.
 pub fn make(hours: [Hour], targets: [Target], smallest: Size, trunk_size: TrunkSize) -> Order {
+  proved require serves_every_hour(hours, targets, smallest)
+  proved require no_smaller_link_serves(hours, targets, smallest)
+  claim result.trunk_size == trunk_size and is_order_for(result, hours, targets)
+
   var order = Order { trunks: smallest.ceil_div(trunk_size), trunk_size }
   if order.channels() == smallest { return order }
 
   // Rounding up isn't enough, since a link that's larger than the smallest can miss a target. And a
   // trunk that's added for one hour can break an earlier one, so the last pass has to add none.
   loop {
+    invariant order.trunk_size == trunk_size and no_fewer_serve(order, hours, targets)
+
     tried = order.trunks
-    for batch in hours.chunks(batch_size) {
-      while not serves_hours(batch, targets, order.channels()) { order.trunks += 1 }
+    var done = 0
+    while done < hours.size {
+      invariant order.trunk_size == trunk_size and no_fewer_serve(order, hours, targets)
+      invariant 0 <= done <= hours.size and order.trunks >= tried
+      invariant order.trunks > tried
+        or serves_every_hour(hours[..done], targets, tried * trunk_size)
+
+      batch = hours[done..].first_items(batch_size)
+      if serves_hours(batch, targets, order.channels()) {
+        done += batch.size
+      } else {
+        order.trunks += 1
+      }
     }
 
     if order.trunks == tried { return order }
@@ -41,11 +62,15 @@ pub fn make(hours: [Hour], targets: [Target], smallest: Size, trunk_size: TrunkS
 }
 
 fn serves_hours(hours: [Hour], targets: [Target], capacity: Int) -> Bool {
+  claim result == serves_every_hour(hours, targets, capacity)
+
   parallel.map(hours, hour => serves(hour.loads, targets, capacity)).all(is_served => is_served)
 }
 
 // A trunk may be far larger than the traffic needs, and too large to weigh.
 fn serves(loads: [Load], targets: [Target], capacity: Int) -> Bool {
+  claim result == is_enough(loads, targets, capacity)
+
   headroom.is_ample(loads, targets, capacity)
     or sizing.meets_all(Link.by_division(loads, capacity), targets)
 }

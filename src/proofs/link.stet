@@ -2,7 +2,7 @@
 part of link
 
 // What `terms`, which are some of the `loads`, add to the right side of the recurrence.
-spec fn inflow(terms: [Load], loads: [Load], capacity: Int, busy: Int) -> Int {
+pub spec fn inflow(terms: [Load], loads: [Load], capacity: Int, busy: Int) -> Int {
   terms.sum(load => load.seconds * load.width * weight(loads, capacity, busy - load.width))
 }
 
