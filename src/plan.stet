@@ -109,6 +109,34 @@ pub proof fn every_hour_serves_the_busiest(
   }
 }
 
+// Whoever buys an order gets at least the channels that are recommended above it, and asking about
+// more hours never gets them fewer trunks.
+pub proof fn no_order_falls_short(
+  plan: Plan,
+  types: [CallType],
+  capacity: Size?,
+  trunk_size: TrunkSize,
+) {
+  require is_plan_for(plan, types, capacity, trunk_size)
+  claim plan.hour_order is some(for_hour)
+    and for_hour.trunks * trunk_size >= plan.smallest.capacity
+    and if plan.every_hour is some(whole) {
+      plan.period_order is some(for_period)
+        and for_period.trunks * trunk_size >= whole.smallest.capacity
+        and for_period.trunks >= for_hour.trunks
+    }
+
+  if plan.every_hour is some(whole) {
+    prove judged_hours.is_judged(streams_of(types), plan.hour_start, plan.hour_start)
+    if whole.hours.first_where(hour => hour.start == plan.hour_start) is some(found) {
+      prove found.loads == plan.smallest.loads
+      if plan.period_order is some(for_period) {
+        prove serves_all(types, plan.smallest.loads, for_period.trunks * trunk_size)
+      }
+    }
+  }
+}
+
 // `capacity` is the size of the link that the user asked about. Returns none if no call lasts a
 // second.
 pub fn make(
@@ -165,5 +193,18 @@ pub fn make(
     every_hour: whole,
     smallest,
     asked: capacity.map(size => Link(loads, size)),
+  }
+}
+
+// A trunk's size changes nothing in a plan but its orders.
+pub proof fn trunks_only_add_orders(
+  types: [CallType],
+  capacity: Size?,
+  every_hour: Bool,
+  trunk_size: TrunkSize,
+) {
+  claim if make(types, capacity, every_hour, trunk_size) returns some(sized)
+      and make(types, capacity, every_hour) returns some(usual) {
+    identical(usual, Plan { ..sized, hour_order: none, period_order: none })
   }
 }

@@ -90,6 +90,20 @@ pub proof fn advice_for_every_hour_is_consistent(
   if whole.asked is some(asked) { survey.counts_agree(asked, whole.hours, targets_of(types)) }
 }
 
+// Orders change nothing in a report but the lines under the smallest links' tables.
+pub proof fn orders_only_add_lines(types: [CallType], sized: Plan, with_fractions: Bool) {
+  require has_widths_of(sized.smallest, types)
+  require if sized.asked is some(asked) { has_widths_of(asked, types) }
+  claim if make(types, sized, with_fractions) returns ordered
+      and make(
+        types,
+        Plan { ..sized, hour_order: none, period_order: none },
+        with_fractions,
+      ) returns usual {
+    differ_only_in_orders(ordered, usual)
+  }
+}
+
 pub fn make(types: [CallType], sized: Plan, with_fractions: Bool) -> Report {
   proved require has_widths_of(sized.smallest, types)
   proved require if sized.asked is some(asked) { has_widths_of(asked, types) }

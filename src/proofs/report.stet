@@ -73,6 +73,24 @@ spec fn shows_order(line: [u8], ordered: Order?) -> Bool {
   line == "Order " + trunks + " of " + size + ", for a link of " + total + ".\n"
 }
 
+spec fn differ_only_in_orders(ordered: Report, usual: Report) -> Bool {
+  ordered.busiest_hour == usual.busiest_hour
+    and ordered.asked == usual.asked
+    and differ_only_in_footer(ordered.smallest, usual.smallest)
+    and if ordered.every_hour is some(added) {
+      usual.every_hour is some(usually_added)
+        and added.asked == usually_added.asked
+        and differ_only_in_footer(added.smallest, usually_added.smallest)
+        and added.first_miss == usually_added.first_miss
+    } else {
+      usual.every_hour is none
+    }
+}
+
+spec fn differ_only_in_footer(ordered: Section, usual: Section) -> Bool {
+  ordered.heading == usual.heading and ordered.rows == usual.rows and usual.footer == ""
+}
+
 spec fn in_channels(count: Int) -> [u8] {
   decimal_with_commas(count) + if count == 1 { " channel" } else { " channels" }
 }
