@@ -17,12 +17,10 @@ pub fn is_ample(loads: [Load], targets: [Target], capacity: Int) -> Bool {
 
   widest = loads.map(load => load.width).max() else return true
   channel_seconds = loads.sum(load => i128(load.seconds) * load.width)
-
-  // No level from this one up has more than 1 / `parts` of all the weight.
   var level = 2 * channel_seconds / hour + 1, parts = Integer.from_int(1)
   proof no_level_outweighs_all(loads, capacity, level)
   while level + widest <= capacity {
-    invariant level > 0 and 2 * offered(loads) <= 3600 * level
+    // No level from this one up has more than 1 / `parts` of all the weight.
     invariant is_light_from(loads, capacity, level, parts.value())
 
     odds_at_worst = Fraction { numerator: Integer.from_int(widest), denominator: copy parts }

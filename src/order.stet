@@ -44,8 +44,6 @@ pub fn make(hours: [Hour], targets: [Target], smallest: Size, trunk_size: TrunkS
     tried = order.trunks
     var done = 0
     while done < hours.size {
-      invariant order.trunk_size == trunk_size and no_fewer_serve(order, hours, targets)
-      invariant 0 <= done <= hours.size and order.trunks >= tried
       invariant order.trunks > tried
         or serves_every_hour(hours[..done], targets, tried * trunk_size)
 

@@ -54,18 +54,6 @@ proof fn shortage_is_light(loads: [Load], capacity: Int, level: Int, parts: Int,
   if needed > 0 { shortage_is_light(loads, capacity, level, parts, needed - 1) }
 }
 
-proof fn within_a_looser_limit(
-  refused: Int,
-  total: Int,
-  width: Int,
-  bound: Fraction,
-  target: Fraction,
-) {
-  require total >= 0, width <= bound.numerator.value(), is_no_more(bound, target)
-  require refused * bound.denominator.value() <= width * total
-  claim refused * target.denominator.value() <= target.numerator.value() * total
-}
-
 spec fn is_no_more(low: Fraction, high: Fraction) -> Bool {
   low.numerator.value() * high.denominator.value()
     <= high.numerator.value() * low.denominator.value()
@@ -87,12 +75,5 @@ proof fn light_link_is_enough(
   link.odds_make_sense(loads, capacity, 0, 0)
   prove every i in 0..loads.size { is_within(loads, capacity, loads[i].width, targets[i]) } by {
     shortage_is_light(loads, capacity, level, bound.denominator.value(), loads[i].width)
-    within_a_looser_limit(
-      weight_short_of(loads, capacity, loads[i].width),
-      total_weight(loads, capacity),
-      loads[i].width,
-      bound,
-      targets[i],
-    )
   }
 }
