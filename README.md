@@ -90,6 +90,28 @@ The time that's given above for one link is spent again for each hour. On four c
 600,000 calls, up to 30 channels wide and needing about 400 channels, takes under 2 seconds with
 three to five types, and 4 to 10 seconds with thirty. With three types, 40,000 hours take about 16.
 
+## Ordering trunks
+
+If your carrier sells trunks that are pooled into one link, give their size with `--trunk`:
+
+    tmp/main example/types.csv example/calls.csv --trunk 24
+
+This adds a line under the smallest link's table, with the fewest trunks that meet every target:
+
+    Order 1 trunk of 24 channels, for a link of 24 channels.
+
+With `--every-hour`, the smallest link for all the hours gets its own line, for the whole period.
+`--capacity` is still in channels.
+
+**An order can be more than the smallest link rounded up,** since a larger link can miss a target.
+Take 0.1 erlangs of voice with a target of 1%, and 1 erlang of video, six channels wide, with a target
+of 60%. Eight channels are enough. But video calls can fill 12 or 24 channels and leave none for
+voice, which then misses its target. So with trunks of 24 channels, the order is for 2.
+
+Judging the order takes time too: with `--every-hour`, a run usually takes up to twice as long, and
+up to three times with a trunk that's somewhat larger than the whole link. A trunk that's far larger
+than both the traffic and the widest type takes no extra time.
+
 ## What's proved
 
 The proofs run from the text of the two files to the headings and cells of the report, for any input.
@@ -137,6 +159,16 @@ With `--every-hour`:
 - The option refuses records exactly when their hours break one of the two limits. Which seconds
   begin the year 0 and end the year 9999 is only tested.
 
+With `--trunk`:
+
+- An order is for trunks of the size that was given, and its channels are exactly its trunks times
+  that size.
+- The ordered link meets every target in the busiest hour, and no link of fewer trunks does. The same
+  holds of the order for the whole period, in every judged hour at once.
+- An order never has fewer channels than the smallest link above it, and the whole period never gets
+  fewer trunks than the busiest hour.
+- The option adds those lines, and changes no other heading, cell or remark.
+
 The proofs rely on what Stet's libraries claim about CSV, timestamps and big integers. They cover
 runs that finish without failing a run-time check. They don't say that the recurrence suits your
 traffic, or that the link is large enough in an hour that wasn't judged.
@@ -144,7 +176,8 @@ traffic, or that the link is large enough in an hour that wasn't judged.
 ## What's checked at run time
 
 A printed fraction equals the exact value, because each reduction is checked to leave no remainder.
-Indexes and overflow are checked too. If a check fails, the command stops with no report.
+Indexes and overflow are checked too, and so is that a link to be weighed has at most 2^56 channels.
+If a check fails, the command stops with no report.
 
 ## What's only tested
 
