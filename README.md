@@ -110,7 +110,8 @@ voice, which then misses its target. So with trunks of 24 channels, the order is
 
 Judging the order takes time too: with `--every-hour`, a run usually takes up to twice as long, and
 up to three times with a trunk that's somewhat larger than the whole link. A trunk that's far larger
-than both the traffic and the widest type takes no extra time.
+than both the traffic and the widest type takes no extra time. Each number of trunks that's passed
+over is judged as well: passing over 670 of them, with calls 672 channels wide, takes 8 seconds.
 
 ## What's proved
 
