@@ -121,44 +121,47 @@ Apart from `--help` and the like, standard output gets only that report, and at 
 Reading:
 
 - A file is accepted exactly when it's valid CSV, names each needed column once, and has only valid
-  rows. So a record that can't be understood stops the run before a report is printed.
+  rows, by the rules in NOTES.md. So a record that can't be understood stops the run before a report
+  is printed. Damage that leaves a file valid, such as a last duration that's cut short, isn't caught.
 - Each type has the name, width and target on its own row. A target is read with no rounding.
 - Each call is counted once, under the type that it names, with the start and duration on its row.
   A start with a fraction of a second is refused, however small the fraction is.
 
 Calculating:
 
-- No hour holds more channel-seconds than the one that's chosen. A tie goes to the earliest hour that
-  doesn't start before the first call. There's an answer unless no call lasts a second.
+- No hour is busier than the one that's chosen, counting each call's seconds in it times its width. A
+  tie goes to the earliest hour that doesn't start before the first call. There's a busiest hour
+  unless no call lasts a second.
 - A type's load counts exactly the seconds that its calls spend inside that hour.
 - The weights of the occupancy levels satisfy the Kaufman-Roberts recurrence, with no rounding.
 - A type's chance of being refused is exactly the share of that weight at which fewer channels are
   free than it needs. A wider call is never better off, and refusal is certain only for a call that's
   wider than the link.
 - The recommended capacity meets every target at once, and no smaller one does.
-- The link that's judged has the size given by `--capacity`, and those same loads.
+- `--capacity` judges a link of exactly that size, with the busiest hour's loads.
 
 Reporting:
 
 - The headings give that hour and those capacities. Each type's name is in the same row as its own
   width, load, odds and target.
-- A type's verdict is "met" exactly when its exact odds are within its target, and a link is said to
-  meet every target exactly when all of them are.
+- A type's verdict is "met" exactly when its exact odds are within its target. A heading says that
+  a link meets every target exactly when every verdict under it is "met".
 - The recommended link never shows a "missed", and a smaller link always shows one.
 - Decimals and percentages are the exact values, rounded as NOTES.md says.
 
 With `--every-hour`:
 
-- Every hour that should be judged is judged once, with its own loads, and no other is.
-- The link for every hour meets every target in all of them at once, and no smaller link does.
+- The judged hours are exactly the busiest one, and those that start on a quarter hour and hold a
+  second of a call. Each is judged once, with its own loads.
+- The link for the whole period meets every target in every judged hour, and no smaller link does.
 - A type's printed chance is that of its printed worst hour. No judged hour is worse for it, and
   every earlier one is better.
 - The counts of missed hours and the verdicts come from the exact odds. An hour counts once in the
   heading, however many types miss in it.
-- The last section has the earliest hour that one channel fewer misses, and that hour's loads. It's
-  left out only for a link of 0 channels.
-- The option refuses records exactly when their hours break one of the two limits. Which seconds
-  begin the year 0 and end the year 9999 is only tested.
+- The last section has the earliest judged hour in which a link with one channel fewer misses a
+  target, and that hour's loads. It's left out only for a link of 0 channels.
+- The option refuses records exactly when there are more than 40,000 hours to judge, or one starts
+  outside the years 0 to 9999. Which seconds begin and end those years is only tested.
 
 With `--trunk`:
 
@@ -166,13 +169,18 @@ With `--trunk`:
   that size.
 - The ordered link meets every target in the busiest hour, and no link of fewer trunks does. The same
   holds of the order for the whole period, in every judged hour at once.
-- An order never has fewer channels than the smallest link above it, and the whole period never gets
-  fewer trunks than the busiest hour.
-- The option adds those lines, and changes no other heading, cell or remark.
+- An order never has fewer channels than the smallest link that it's printed under, and the whole
+  period never gets fewer trunks than the busiest hour.
+- The option adds a line for each order, and changes no other heading, cell or remark.
 
 The proofs rely on what Stet's libraries claim about CSV, timestamps and big integers. They cover
 runs that finish without failing a run-time check. They don't say that the recurrence suits your
-traffic, or that the link is large enough in an hour that wasn't judged.
+traffic. They also leave two ways to miss a target:
+
+- An hour that wasn't judged can need a larger link. That's so even with `--every-hour`, for an hour
+  that starts between two quarter hours.
+- A link that's larger than the one recommended or ordered can miss a target. Check any other size
+  with `--capacity` before you buy it.
 
 ## What's checked at run time
 
@@ -188,7 +196,8 @@ If a check fails, the command stops with no report.
   codes.
 - That hours beyond a limit are refused before any link is sized.
 - That the calculation finishes, and that valid files never fail a run-time check.
-- That the reason given when a larger link misses a target is true. When it's shown is proved.
+- The report's explanation of why a larger link misses a target: that calls of some widths crowd out
+  the others.
 
 The tests also compare whole reports, on generated files, with trying every second as the hour's
 start and listing every mix of calls. A script compares the built program with a separate
