@@ -1,5 +1,73 @@
 # Reviews
 
+## 2027-01-08, at 05d1257
+
+A second look at the same code. I found no wrong answer, and a second input for the bug of speed in
+the review below, which is still open. Times are on four cores.
+
+### Bug: `--every-hour --trunk` can take minutes with an ordinary trunk too
+
+Take these two files, with the last row five times, and the options `--every-hour --trunk 672`:
+
+    type,channels,target
+    voice,1,1%
+    wide,672,100%
+
+    type,start,duration
+    voice,2027-01-04T09:00:00Z,2678400
+    wide,2027-01-04T09:00:00Z,3600
+
+**Right:** an order for 10 trunks, in seconds. The run takes under 0.1 seconds with `--every-hour`
+alone, and 0.8 with `--trunk 672` alone, which already passes over the same nine numbers of trunks.
+README.md says that passing over trunks costs time, but its figures are "twice as long" and "8
+seconds" for 670 of them. The 2,979 hours have only 11 different loads, and a plain Python loop over
+those finds the same order exactly in 9 seconds.
+
+**Seen:** the right order, after 208 seconds, or 36 with one wide call. Unlike the case below, the
+trunk is no larger than the widest type. It takes a very wide type with a loose target: months with
+calls up to 128 channels wide, and trunks of 24 or 30, kept to README.md's times.
+
+### For the owner to decide
+
+These are besides the four below. The spec, README.md or NOTES.md allows each, but each could mislead.
+
+1. **Should the report warn when the records themselves need far more channels than it recommends?**
+   Take 100 voice calls (1 channel, 1%) of 60 seconds, all at 09:00, as when a meeting starts. It
+   recommends 6 channels, with `--every-hour` too, which would have refused 94 of those calls. The
+   recurrence assumes random arrivals, and the report doesn't say so.
+2. **Should the report say when another hour is just as busy?** Take voice (1, 1%) and video (6, 5%),
+   with six hour-long voice calls at 09:00 and one hour-long video call. Without `--every-hour`, it
+   recommends 16 channels if the video call is at 15:00, and 25 if it's at 07:00.
+3. **Should the report say when a type with no calls sets the size?** Ten hour-long voice calls
+   (1, 1%) at 09:00 get 18 channels. List a type (30, 5%) that never calls, and they get 45. Its load
+   of 0 in the first table is the only hint.
+4. **Should many repeated records get a warning?** List those ten calls twice, as two overlapping
+   exports would, and 18 channels become 30.
+5. **Should a repeated option be refused?** The last one wins, so `--trunk 0 --trunk 24` and
+   `--trunk x --trunk 24` give a report, though the ticket calls those sizes a wrong command line.
+
+Three smaller things, none of which gives a wrong report:
+
+- One byte that isn't UTF-8 stops the run with no line number, which is hard to trace in a large file.
+- `"voice", "2027-01-04T09:00:00Z", 3600` is refused for the space before its quote, though NOTES.md
+  says that spaces around a cell are dropped.
+- `--help` written to a full disk exits with 101, where a lost report exits with 3.
+
+### What I tried
+
+- 31 sets of records of two weeks to a month, with mixed widths and targets from 0.1% to 100%, against
+  a separate model in floating point. Both smallest links, both orders, and the counts of judged and
+  missed hours all agreed. The model took the busiest hour's start from the report.
+- 1,500 files with one bad row among blank lines, CRLFs, and quoted notes that span lines and look
+  like records. Each was refused with exit code 1 and the right line number.
+- A file of 4.6 GB, by name, piped, and with a bad last row. Five million calls gave the same exact
+  report when they were padded to that size, and when they were sorted latest first.
+- Spellings of the options, file names with dashes, control characters or bytes that aren't UTF-8,
+  folders, closed or wrongly opened standard streams, a full disk, and one core.
+- With `--every-hour`: a year of seven million calls (10 seconds), a month of five million (13), and
+  300 types (45). With 2,000 types I stopped it at 100 seconds; without the option they take 1.
+- Targets of 0.0000001%, a listed type 100,000 channels wide, and a link of 100,000 channels.
+
 ## 2027-01-08, at dcd3c87
 
 I found no wrong answer, and one bug of speed. Times are on four cores.
