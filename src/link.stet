@@ -84,23 +84,10 @@ pub fn Link.new(loads: [Load], capacity: Size) -> Link {
 pub fn Link.by_division(loads: [Load], capacity: Size) -> Link {
   claim result.loads == loads and result.capacity == capacity
 
-  var total = idle_weight(proof_only(loads), capacity)
-  var latest: List<Integer> = [total]
-  for below in 0..capacity {
-    // Each weight already has the value that it will have in the finished link.
-    invariant every i in 0..latest.size { latest[i].value() == weight(loads, capacity, below - i) }
-    invariant latest.size <= below + 1
-    invariant total.value()
-      == total_weight(loads, capacity) - weight_short_of(loads, capacity, capacity - below)
-
-    busy = below + 1
-    next = divided_weight(loads, proof_only(capacity), latest, busy)
-    if loads.all(load => load.width <= latest.size) { _ = latest.pop() }
-    total = total.add(next)
-    latest.insert(0, next)
-  }
-
-  Link { loads, capacity, by_free: latest, total }
+  proof nothing_is_rounded(loads, capacity, capacity)
+  Levels { by_free, total } =
+    take divide_levels(loads, capacity, idle_weight(proof_only(loads), capacity))
+  Link { loads, capacity, by_free, total }
 }
 
 fn idle_weight(loads: ProofOnly<List<Load>>, capacity: Size) -> Integer {
@@ -111,29 +98,73 @@ fn idle_weight(loads: ProofOnly<List<Load>>, capacity: Size) -> Integer {
   product
 }
 
+// What the recurrence gives if the idle level weighs `idle`, and each division is rounded down.
+pub spec fn rounded_weight(loads: [Load], idle: Int, busy: Int) -> Int {
+  decreases (max(busy, 0), loads.size + 1)
+
+  if busy < 0 { return 0 }
+  if busy == 0 { return idle }
+  rounded_inflow(loads, loads, idle, busy).floor_div(3600 * busy)
+}
+
+// The sum of those weights, from the idle level up to and including `busy`.
+pub spec fn rounded_total(loads: [Load], idle: Int, busy: Int) -> Int {
+  if busy < 0 { return 0 }
+  rounded_total(loads, idle, busy - 1) + rounded_weight(loads, idle, busy)
+}
+
+// The fields are like a Link's, but the weights may have been rounded.
+pub data Levels { by_free: List<Integer>, total: Integer }
+
+pub fn divide_levels(loads: [Load], capacity: Size, idle: Integer) -> Levels {
+  claim result.by_free.size <= capacity + 1
+  claim every load in loads { result.by_free.size >= min(load.width, capacity + 1) }
+  claim every free in 0..result.by_free.size {
+    result.by_free[free].value() == rounded_weight(loads, idle.value(), capacity - free)
+  }
+
+  claim result.total.value() == rounded_total(loads, idle.value(), capacity)
+
+  var total = idle, latest = Deque.of([idle])
+  for below in 0..capacity {
+    invariant every i in 0..latest.size {
+      latest[i].value() == rounded_weight(loads, idle.value(), below - i)
+    }
+
+    invariant latest.size <= below + 1
+    invariant total.value() == rounded_total(loads, idle.value(), below)
+
+    next = divided_weight(loads, proof_only(idle), latest, below + 1)
+    if loads.all(load => load.width <= latest.size) { latest.pop_back() }
+    total = total.add(next)
+    latest.push_front(next)
+  }
+
+  Levels { by_free: latest.into_list(), total }
+}
+
 // Returns the weight of `busy` channels, given those of the levels just below it, highest first.
 fn divided_weight(
   loads: [Load],
-  capacity: ProofOnly<Size>,
-  latest: [Integer],
+  idle: ProofOnly<Integer>,
+  latest: Deque<Integer>,
   busy: Size,
 ) -> Integer {
-  proved require 1 <= busy <= capacity
+  proved require busy >= 1
   proved require every i in 0..latest.size {
-    latest[i].value() == weight(loads, capacity, busy - 1 - i)
+    latest[i].value() == rounded_weight(loads, idle.value(), busy - 1 - i)
   }
 
-  claim result.value() == weight(loads, capacity, busy)
+  claim result.value() == rounded_weight(loads, idle.value(), busy)
 
   var sum = Integer.from_int(0)
   for done, load in loads {
-    invariant sum.value() == inflow(loads[..done], loads, capacity, busy)
+    invariant sum.value() == rounded_inflow(loads[..done], loads, idle.value(), busy)
 
     if load.width > busy { continue }
     sum = sum.add(latest[load.width - 1].mul_int(load.seconds * load.width))
   }
 
-  proof scaling_keeps_recurrence(loads, capacity, busy)
   parts = sum.div_rem_floor(Integer.from_int(hour * busy)) else panic("a channel is busy")
   parts.quotient
 }

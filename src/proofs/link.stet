@@ -62,3 +62,44 @@ proof fn shortage_after_growth(loads: [Load], capacity: Int, needed: Int) {
 
   if needed > 0 { shortage_after_growth(loads, capacity, needed - 1) }
 }
+
+// The same as `inflow`, for rounded weights. With `sum`, the prover can't see that it ends.
+pub spec fn rounded_inflow(terms: [Load], loads: [Load], idle: Int, busy: Int) -> Int {
+  decreases (max(busy, 0), terms.size)
+
+  if busy <= 0 { return 0 }
+  last = terms.last() else return 0
+  rounded_inflow(terms[..terms.size - 1], loads, idle, busy)
+    + last.seconds * last.width * rounded_weight(loads, idle, busy - last.width)
+}
+
+spec fn is_exact_below(loads: [Load], capacity: Int, level: Int) -> Bool {
+  every busy in 0..level {
+    rounded_weight(loads, weight(loads, capacity, 0), busy) == weight(loads, capacity, busy)
+  }
+}
+
+proof fn inflow_is_exact(terms: [Load], loads: [Load], capacity: Int, busy: Int) {
+  require busy > 0, is_exact_below(loads, capacity, busy)
+  claim rounded_inflow(terms, loads, weight(loads, capacity, 0), busy)
+    == inflow(terms, loads, capacity, busy)
+
+  if terms.size > 0 {
+    inflow_is_exact(terms[..terms.size - 1], loads, capacity, busy)
+  }
+}
+
+// If the idle level starts with its final weight, no division leaves a remainder.
+proof fn nothing_is_rounded(loads: [Load], capacity: Int, top: Int) {
+  require 0 <= top <= capacity
+  claim is_exact_below(loads, capacity, top + 1)
+  claim rounded_total(loads, weight(loads, capacity, 0), top)
+    == total_weight(loads, capacity) - weight_short_of(loads, capacity, capacity - top)
+
+  if top > 0 {
+    nothing_is_rounded(loads, capacity, top - 1)
+    scaling_keeps_recurrence(loads, capacity, top)
+    inflow_is_exact(loads, loads, capacity, top)
+    prove rounded_weight(loads, weight(loads, capacity, 0), top) == weight(loads, capacity, top)
+  }
+}
