@@ -1,5 +1,6 @@
 // Finds the fewest whole trunks that, pooled into one link, meet every target.
 import parallel
+import ./estimate
 import ./headroom
 import ./judged_hours { Hour }
 import ./link { Link }
@@ -65,10 +66,12 @@ fn serves_hours(hours: [Hour], targets: [Target], capacity: Int) -> Bool {
   parallel.map(hours, hour => serves(hour.loads, targets, capacity)).all(is_served => is_served)
 }
 
-// A trunk may be far larger than the traffic needs, and too large to weigh.
+// A trunk may be far larger than the traffic needs, and too large to weigh. Even a smaller one is
+// slow to weigh exactly in every hour, so that's kept for odds that are too near a target to call.
 fn serves(loads: [Load], targets: [Target], capacity: Int) -> Bool {
   claim result == is_enough(loads, targets, capacity)
 
-  headroom.is_ample(loads, targets, capacity)
-    or sizing.meets_all(Link.by_division(loads, capacity), targets)
+  if headroom.is_ample(loads, targets, capacity) { return true }
+  estimate.meets_all(loads, targets, capacity)
+    else sizing.meets_all(Link.by_division(loads, capacity), targets)
 }

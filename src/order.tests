@@ -29,6 +29,14 @@ test "a trunk that's larger than the smallest link may not do" {
   expect trunks_for(hours, [percent(1), percent(60)], 12) == 3
 }
 
+// With room for two wide calls, one erlang of them is refused exactly one time in five. A second of
+// voice adds less than 10^-100 to that, which no estimate sees.
+test "odds that equal a target meet it, and odds that are barely above it don't" {
+  targets = [percent(100), percent(20)]
+  expect trunks_for(model.hours_of([1, 50], [[0, 3600]]), targets, 140) == 1
+  expect not serves(model.hours_of([1, 50], [[1, 3600]])[0].loads, targets, 140)
+}
+
 // One channel serves every hour. A lone wide call fills 4 channels in one hour, and 8 in another.
 test "a trunk that's added for one hour may break another, wherever they fall among the batches" {
   places = [0, batch_size - 1, batch_size, 2 * batch_size]

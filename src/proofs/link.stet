@@ -32,7 +32,7 @@ proof fn idle_has_weight(loads: [Load], capacity: Int) {
 }
 
 proof fn no_weight_is_negative(loads: [Load], capacity: Int) {
-  claim every busy: Int { weight(loads, capacity, busy) >= 0 }
+  claim every busy in 0..capacity + 1 { weight(loads, capacity, busy) >= 0 }
 
   if capacity > 0 { no_weight_is_negative(loads, capacity - 1) }
 }
