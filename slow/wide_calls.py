@@ -25,6 +25,14 @@ def check_order(types, calls, trunk, trunks, limit=None):
     assert ordered.seconds <= limit
 
 
+def check_capacity(types, calls, capacity, limit):
+    judged = run(types, calls, "--capacity", capacity)
+    print(f"--capacity {capacity} took {judged.seconds:.1f} s, and may take {limit:.1f}")
+    assert judged.lines[5] == f"A link of {capacity:,} channels meets every target."
+    assert judged.seconds <= limit
+
+
+check_capacity(STRICT, MONTH_OF_VOICE + HOUR_OF_WIDE, capacity=32_256, limit=20)
 check_order(STRICT, SHORT_CALLS, trunk=8064, trunks=1)
 check_order(STRICT, MONTH_OF_VOICE + HOUR_OF_WIDE, trunk=12_096, trunks=1)
 check_order(LOOSE, MONTH_OF_VOICE + HOUR_OF_WIDE * 5, trunk=672, trunks=10, limit=20)
