@@ -1,9 +1,12 @@
 #!/usr/bin/env python3
-"""Draws records with very wide calls, and checks that no option makes them needlessly slow.
+"""Draws records, and checks that no option makes them needlessly slow.
 
 Each limit is a multiple of other work on the same machine, so that it holds on a slow one too.
 """
 import random
+import time
+from collections import deque
+from math import factorial
 
 from timed import run
 
@@ -30,5 +33,29 @@ def check_trunks(rng):
         assert work <= limit, f"{listed} with --trunk {trunk}: {work:.1f} s is over {limit:.1f}"
 
 
+def plain_work(types, capacity):
+    """Times the exact recurrence in plain Python, with an erlang of each type."""
+    started = time.process_time()
+    widths = [width for _, width, _ in types]
+    total = 3600**capacity * factorial(capacity)
+    weights = deque([total], max(widths))
+    for busy in range(1, capacity + 1):
+        inflow = sum(3600 * width * weights[-width] for width in widths if width <= busy)
+        weights.append(inflow // (3600 * busy))
+        total += weights[-1]
+    return time.process_time() - started
+
+
+def check_capacity(rng):
+    """However wide the calls are, a link takes at most three times a plain calculation's work."""
+    for least in (2, 10, 50, 250):
+        types = [("voice", 1, 1), ("wide", rng.randrange(least, 5 * least), 100)]
+        capacity = rng.randrange(6000, 9000)
+        limit = 3 * plain_work(types, capacity)
+        work = run(types, [(name, 0, 3600) for name, _, _ in types], "--capacity", capacity).work
+        assert work <= limit, f"{types} with -c {capacity}: {work:.1f} s is over {limit:.1f}"
+
+
 for seed in range(3):
+    check_capacity(random.Random(seed))
     check_trunks(random.Random(seed))
