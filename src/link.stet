@@ -73,14 +73,26 @@ pub type Link {
 pub fn Link.new(loads: [Load], capacity: Size) -> Link {
   claim result.loads == loads and result.capacity == capacity
 
+  // Each step of growing scales a weight for every channel of the widest call. By measurement,
+  // dividing is quicker once there are about 16 of those, plus one for each type.
+  if loads.any(load => load.width > 16 + loads.size) {
+    Link.by_division(loads, capacity)
+  } else {
+    Link.by_growing(loads, capacity)
+  }
+}
+
+fn Link.by_growing(loads: [Load], capacity: Size) -> Link {
+  claim result.loads == loads and result.capacity == capacity
+
   one = Integer.from_int(1)
   var link = Link { loads, capacity: 0, by_free: [one], total: one }
   while link.capacity < capacity { link.add_channel() }
   link
 }
 
-// Makes the same link as `new`, but gives the idle level its final weight first, and then divides
-// as the recurrence does. No older weight has to be scaled, which is quicker when calls are wide.
+// Makes the same link, but gives the idle level its final weight first, and then divides as the
+// recurrence does. No older weight has to be scaled.
 pub fn Link.by_division(loads: [Load], capacity: Size) -> Link {
   claim result.loads == loads and result.capacity == capacity
 

@@ -41,5 +41,5 @@ test "agrees with listing every mix of calls" (drawn: List<(u8, u16)>, size: u8)
 test "dividing makes the same link as growing it" (drawn: List<(u8, u16)>, capacity: u8) {
   var loads = model.small_loads(drawn)
   if each(false, true) { loads.push(Load { width: Int.max_value(), seconds: 3600 }) }
-  expect Link.by_division(loads, capacity) == Link(loads, capacity)
+  expect Link.by_division(loads, capacity) == Link.by_growing(loads, capacity)
 }
