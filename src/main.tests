@@ -713,7 +713,9 @@ fn check_trunk(args: Str, trunk_size: Int, types: Str, calls: Str, expected: Str
     write_file("calls", input)
     expect run_command("types {args} --trunk {trunk_size}", input: input)
       == CommandResult { stdout: "{expected}\n" }
-    usual = expected.lines().filter(line => not line.starts_with("Order ")).join("\n")
+    usual = expected.lines()
+      .filter(line => not line.starts_with("Order ") and not line.starts_with("Fewer trunks "))
+      .join("\n")
     expect run_command("types {args}", input: input) == CommandResult { stdout: "{usual}\n" }
   })
 }
@@ -906,6 +908,119 @@ test "an order passes over a link that's large enough but misses a target" with 
     output = run_command("types calls --every-hour --trunk 8").stdout
     expect output.lines().filter(line => line.starts_with("Order ")) == [for_busiest, two]
   })
+}
+
+test "an order that's above the smallest link rounded up says why" with scenarios {
+  calls = """
+    voice,2027-01-04T09:00:00Z,3600
+    video,2027-01-04T09:00:00Z,3600
+    """
+  expected = """
+    The busiest hour starts at 2027-01-04T09:00:00Z.
+    type   channels  seconds  erlangs  exactly
+    voice         1     3600   1.0000  1
+    video        24     3600   1.0000  1
+
+    The smallest link that meets every target has 5 channels.
+    type     refused  target  verdict
+    voice    0.3067%      1%  met
+    video  100.0000%    100%  met
+    Order 4 trunks of 24 channels, for a link of 96 channels.
+    Fewer trunks would miss a target, even with more channels than the smallest link.
+    """
+  check_trunk("calls", 24, "voice,1,1%\nvideo,24,100%", calls, expected)
+}
+
+test "the whole period's order says why too" with scenarios {
+  calls = """
+    voice,2027-01-04T09:00:00Z,360
+    video,2027-01-04T09:00:00Z,3600
+    """
+  expected = """
+    The busiest hour starts at 2027-01-04T09:00:00Z.
+    type   channels  seconds  erlangs  exactly
+    voice         1      360   0.1000  1/10
+    video         6     3600   1.0000  1
+
+    The smallest link that meets every target has 8 channels.
+    type    refused  target  verdict
+    voice   0.2262%      1%  met
+    video  50.0039%     60%  met
+    Order 2 trunks of 24 channels, for a link of 48 channels.
+    Fewer trunks would miss a target, even with more channels than the smallest link.
+
+    The smallest link that meets every target in all 7 hours has 8 channels.
+    type    refused  target  verdict  hours missed  worst hour
+    voice   0.2262%      1%  met                 0  2027-01-04T09:00:00Z
+    video  50.0039%     60%  met                 0  2027-01-04T09:00:00Z
+    Order 2 trunks of 24 channels, for a link of 48 channels.
+    Fewer trunks would miss a target, even with more channels than the smallest link.
+
+    One channel fewer first misses a target in the hour that starts at 2027-01-04T08:15:00Z.
+    type   channels  seconds  erlangs  exactly
+    voice         1      360   0.1000  1/10
+    video         6      900   0.2500  1/4
+    """
+  check_trunk("calls --every-hour", 24, "voice,1,1%\nvideo,6,60%", calls, expected)
+}
+
+test "an order that only rounds up needs no reason" with scenarios {
+  calls = """
+    voice,2027-01-04T09:00:00Z,360
+    video,2027-01-04T09:00:00Z,3600
+    """
+  expected = """
+    The busiest hour starts at 2027-01-04T09:00:00Z.
+    type   channels  seconds  erlangs  exactly
+    voice         1      360   0.1000  1/10
+    video         6     3600   1.0000  1
+
+    The smallest link that meets every target has 8 channels.
+    type    refused  target  verdict
+    voice   0.2262%      1%  met
+    video  50.0039%     60%  met
+    Order 1 trunk of 10 channels, for a link of 10 channels.
+    """
+  check_trunk("calls", 10, "voice,1,1%\nvideo,6,60%", calls, expected)
+}
+
+test "each order's reason goes by its own section" with scenarios {
+  calls = """
+    voice,2027-01-04T09:00:00Z,3600
+    voice,2027-01-04T09:00:00Z,3600
+    voice,2027-01-04T09:00:00Z,3600
+    voice,2027-01-04T09:00:00Z,3600
+    voice,2027-01-04T09:00:00Z,3600
+    voice,2027-01-04T09:00:00Z,3600
+    voice,2027-01-04T09:00:00Z,3600
+    voice,2027-01-04T15:00:00Z,360
+    video,2027-01-04T15:00:00Z,3600
+    """
+  expected = """
+    The busiest hour starts at 2027-01-04T09:00:00Z.
+    type   channels  seconds  erlangs  exactly
+    voice         1    25200   7.0000  7
+    video         6        0   0.0000  0
+
+    The smallest link that meets every target has 14 channels.
+    type    refused  target  verdict
+    voice   0.7135%      1%  met
+    video  26.6716%     60%  met
+    Order 1 trunk of 24 channels, for a link of 24 channels.
+
+    The smallest link that meets every target in all 14 hours has 14 channels.
+    type    refused  target  verdict  hours missed  worst hour
+    voice   0.7135%      1%  met                 0  2027-01-04T09:00:00Z
+    video  26.6716%     60%  met                 0  2027-01-04T09:00:00Z
+    Order 2 trunks of 24 channels, for a link of 48 channels.
+    Fewer trunks would miss a target, even with more channels than the smallest link.
+
+    One channel fewer first misses a target in the hour that starts at 2027-01-04T09:00:00Z.
+    type   channels  seconds  erlangs  exactly
+    voice         1    25200   7.0000  7
+    video         6        0   0.0000  0
+    """
+  check_trunk("calls --every-hour", 24, "voice,1,1%\nvideo,6,60%", calls, expected)
 }
 
 test "a count of trunks has commas too" with scenarios {
