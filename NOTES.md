@@ -15,11 +15,13 @@ None.
    smaller link does.
 8. No judged hour is left out or counted twice, and none gives a type worse odds than the worst
    that's printed.
-9. Rounding never decides a count of hours or a worst hour.
+9. Rounding never decides a count of hours, a worst hour or an order.
 10. The channels of an order are exactly its trunks times the trunk's size.
 11. An order's link meets every type's target at once, and no link of fewer trunks does. The order
     for the whole period does so in every judged hour.
 12. `--trunk` only adds its lines, and changes no other line of the report.
+13. An order has the line "Fewer trunks would miss a target…" under it exactly when its own section's
+    smallest link, rounded up to whole trunks, would miss a target.
 
 ## Other rules
 - The busiest hour is any 3,600 seconds in a row, and needn't start on the clock.

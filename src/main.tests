@@ -210,15 +210,21 @@ fn Case.odds_table(self, loads: [Load], capacity: Int) -> Text {
 }
 
 // Tries 0, 1, 2... trunks, given the loads of each hour that they have to serve.
-fn Case.order_line(self, hours: [List<Load>], trunk_size: Int?) -> Text {
+fn Case.order_lines(self, hours: [List<Load>], smallest: Int, trunk_size: Int?) -> Text {
   size = trunk_size else return ""
   var trunks = 0, total = 0
   while not hours.all(loads => @is_enough(loads, total)) {
     (trunks, total) = (trunks + 1, total + size)
   }
 
+  warning = if hours.all(loads => @is_enough(loads, smallest.round_up(size))) {
+    ""
+  } else {
+    "Fewer trunks would miss a target, even with more channels than the smallest link.\n"
+  }
+
   "Order {trunks.with_noun("trunk")} of {size.with_noun("channel")}, "
-    + "for a link of {total.with_noun("channel")}.\n"
+    + "for a link of {total.with_noun("channel")}.\n{warning}"
 }
 
 // The report by the slow models, with one space between columns.
@@ -250,7 +256,7 @@ fn Case.report(self, trunk_size: Int?) -> Text? {
   }
 
   text += "\nThe smallest link that meets every target has {smallest.with_noun("channel")}.\n"
-  text + @odds_table(loads, smallest) + @order_line([loads], trunk_size)
+  text + @odds_table(loads, smallest) + @order_lines([loads], smallest, trunk_size)
 }
 
 fn Case.outcome_table(self, hours: [Hour], capacity: Int) -> Text {
@@ -292,7 +298,7 @@ fn Case.added_sections(self, trunk_size: Int?) -> Text {
 
   text += "\nThe smallest link that meets every target in all {hours.size} hours "
   text += "has {smallest.with_noun("channel")}.\n{@outcome_table(hours, smallest)}"
-  text += @order_line(hours.map(hour => hour.loads), trunk_size)
+  text += @order_lines(hours.map(hour => hour.loads), smallest, trunk_size)
   if smallest == 0 { return text }
 
   first =

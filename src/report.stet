@@ -5,7 +5,7 @@ import ./fraction { Fraction, as_percent, four_places, spells_fraction }
 import ./judged_hours { Hour }
 import ./link { Link, total_weight, weight_short_of }
 import ./order { Order, TrunkSize }
-import ./period { Period, is_period_for }
+import ./period { Period, is_period_for, serves_every_hour }
 import ./plan { Plan, is_plan_for, serves_all, targets_of }
 import ./records { CallType }
 import ./sizing { is_within }
@@ -88,6 +88,38 @@ pub proof fn advice_for_every_hour_is_consistent(
 
   survey.counts_agree(whole.smallest, whole.hours, targets_of(types))
   if whole.asked is some(asked) { survey.counts_agree(asked, whole.hours, targets_of(types)) }
+}
+
+// Whoever would miss a target by just rounding a smallest link up to whole trunks is warned under
+// that link's order, and nobody else is.
+pub proof fn warns_when_rounding_up_misses(
+  report: Report,
+  types: [CallType],
+  sized: Plan,
+  capacity: Size?,
+  trunk_size: TrunkSize,
+  with_fractions: Bool,
+) {
+  require is_plan_for(sized, types, capacity, trunk_size)
+  require is_report_of(report, types, sized, with_fractions)
+  claim sized.hour_order is some(ordered)
+    and report.smallest.footer == order_text(
+      ordered,
+      not serves_all(types, sized.smallest.loads, rounded_up(sized.smallest.capacity, ordered)),
+    )
+
+  claim if sized.every_hour is some(whole) {
+    sized.period_order is some(ordered)
+      and report.every_hour is some(added)
+      and added.smallest.footer == order_text(
+        ordered,
+        not serves_every_hour(
+          whole.hours,
+          targets_of(types),
+          rounded_up(whole.smallest.capacity, ordered),
+        ),
+      )
+  }
 }
 
 // Orders change nothing in a report but the lines under the smallest links' tables.

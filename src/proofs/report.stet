@@ -65,12 +65,23 @@ spec fn shows_recommendation(
     and shows_order(section.footer, ordered)
 }
 
+spec fn shows_order(footer: [u8], ordered: Order?) -> Bool {
+  shown = ordered else return footer == ""
+  footer == order_text(shown, false)
+}
+
 // The channels of an order are exactly its trunks times the trunk's size.
-spec fn shows_order(line: [u8], ordered: Order?) -> Bool {
-  shown = ordered else return line == ""
+spec fn order_text(shown: Order, with_warning: Bool) -> [u8] {
   trunks = decimal_with_commas(shown.trunks) + if shown.trunks == 1 { " trunk" } else { " trunks" }
   (size, total) = (in_channels(shown.trunk_size), in_channels(shown.trunks * shown.trunk_size))
-  line == "Order " + trunks + " of " + size + ", for a link of " + total + ".\n"
+  line = "Order " + trunks + " of " + size + ", for a link of " + total + ".\n"
+  if not with_warning { return line }
+  line + "Fewer trunks would miss a target, even with more channels than the smallest link.\n"
+}
+
+// The capacity, rounded up to whole trunks of the order's size.
+spec fn rounded_up(capacity: Int, ordered: Order) -> Int {
+  capacity.ceil_div(ordered.trunk_size) * ordered.trunk_size
 }
 
 spec fn differ_only_in_orders(ordered: Report, usual: Report) -> Bool {
