@@ -120,6 +120,21 @@ pub proof fn warns_when_rounding_up_misses(
         ),
       )
   }
+
+  if sized.hour_order is some(ordered) {
+    least = sized.smallest.capacity.ceil_div(trunk_size)
+    prove 0 <= least <= ordered.trunks
+    prove rounded_up(sized.smallest.capacity, ordered) == least * trunk_size
+    prove serves_all(types, sized.smallest.loads, least * trunk_size) == (ordered.trunks == least)
+  }
+
+  if sized.every_hour is some(whole) and sized.period_order is some(ordered) {
+    least = whole.smallest.capacity.ceil_div(trunk_size)
+    prove 0 <= least <= ordered.trunks
+    prove rounded_up(whole.smallest.capacity, ordered) == least * trunk_size
+    prove serves_every_hour(whole.hours, targets_of(types), least * ordered.trunk_size)
+      == (ordered.trunks == least)
+  }
 }
 
 // Orders change nothing in a report but the lines under the smallest links' tables.
@@ -236,17 +251,22 @@ fn recommendation(
   Section {
     heading: "The smallest link that meets every target has {channels(smallest.capacity)}.\n",
     rows: odds_table(types, smallest, with_fractions),
-    footer: order_line(ordered),
+    footer: order_lines(ordered, smallest.capacity),
   }
 }
 
-fn order_line(ordered: Order?) -> Text {
-  claim shows_order(result, ordered)
+fn order_lines(ordered: Order?, smallest: Size) -> Text {
+  claim shows_order(result, ordered, smallest)
 
   shown = ordered else return ""
   trunks = shown.trunks.with_noun("trunk", "trunks")
-  "Order {trunks} of {channels(shown.trunk_size)}, for a link of {channels(shown.channels())}.\n"
+  (size, total) = (channels(shown.trunk_size), channels(shown.channels()))
+  line = "Order {trunks} of {size}, for a link of {total}.\n"
+  if shown.trunks > smallest.ceil_div(shown.trunk_size) { line + fewer_would_miss } else { line }
 }
+
+const fewer_would_miss =
+  "Fewer trunks would miss a target, even with more channels than the smallest link.\n"
 
 fn channels(capacity: Int) -> Text {
   claim result == in_channels(capacity)
@@ -327,7 +347,7 @@ fn period_recommendation(
   Section {
     heading: "The smallest link that meets every target in all {count} hours has {size}.\n",
     rows: outcome_table(types, whole.hours, whole.smallest, with_fractions),
-    footer: order_line(ordered),
+    footer: order_lines(ordered, whole.smallest.capacity),
   }
 }
 

@@ -63,7 +63,7 @@ spec fn shows_period_recommendation(
   section.heading
       == "The smallest link that meets every target in all " + count + " hours has " + size + ".\n"
     and shows_outcomes(section.rows, types, whole.hours, whole.smallest, with_fractions)
-    and shows_order(section.footer, ordered)
+    and shows_order(section.footer, ordered, whole.smallest.capacity)
 }
 
 spec fn shows_missed_hour(section: Section, types: [CallType], missed: Hour) -> Bool {

@@ -62,12 +62,12 @@ spec fn shows_recommendation(
   section.heading
       == "The smallest link that meets every target has " + in_channels(smallest.capacity) + ".\n"
     and shows_odds(section.rows, types, smallest, with_fractions)
-    and shows_order(section.footer, ordered)
+    and shows_order(section.footer, ordered, smallest.capacity)
 }
 
-spec fn shows_order(footer: [u8], ordered: Order?) -> Bool {
+spec fn shows_order(footer: [u8], ordered: Order?, smallest: Int) -> Bool {
   shown = ordered else return footer == ""
-  footer == order_text(shown, false)
+  footer == order_text(shown, shown.trunks > smallest.ceil_div(shown.trunk_size))
 }
 
 // The channels of an order are exactly its trunks times the trunk's size.
