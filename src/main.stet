@@ -100,7 +100,7 @@ fn main() -> u8 {
   claim io.write_stdout.calls.size <= 1
   claim never uses Stdout except [cli.read, cli.report, io.write_stdout]
 
-  options = cli.read<Options>("blocking") catch e { return cli.report(e) }
+  options = cli.read<Options>("blocking", reject_repeats: true) catch e { return cli.report(e) }
   made = run(options) catch e {
     return match e {
       BadInput(bad) => io.report(1, "blocking: {system.unquoted_line(bad.message)}")
