@@ -60,7 +60,7 @@ test "one bad record stops the run, and no report is printed" with scenarios {
     expect run_command("calls types")
       == refused(1, "calls: line 1: the header has no column named channels")
     write_file("binary", [0xff, 0xfe])
-    expect run_command("types binary") == refused(1, "binary: the text isn't UTF-8")
+    expect run_command("types binary") == refused(1, "binary: line 1: the text isn't UTF-8")
   })
 }
 
@@ -384,6 +384,14 @@ test "a bad record is found wherever it is, and its line is named" (
   with_tool(() => {
     write_file("calls", "type,start,duration,note\n{above.join("")}{row}\n{below.join("")}")
     expect run_command("types calls") == refused(1, "calls: line {line}: {reason}")
+  })
+}
+
+test "a byte that isn't UTF-8 has its line named" with scenarios {
+  above = "type,start,duration,city\nvoice,2027-01-04T09:00:00Z,60,Genève\n"
+  with_tool(() => {
+    write_file("calls", concat([above, "voice,2027-01-04T09:00:00Z,60,Z", [0xfc], "rich\n"]))
+    expect run_command("types calls") == refused(1, "calls: line 3: the text isn't UTF-8")
   })
 }
 
