@@ -395,6 +395,34 @@ test "a byte that isn't UTF-8 has its line named" with scenarios {
   })
 }
 
+// A stray first byte, a stray later one, an overlong newline, a surrogate, and cut-off characters.
+const bad_bytes: List<List<u8>> = [
+  [0xfc],
+  [0x80],
+  [0xc0, 0x8a],
+  [0xed, 0xa0, 0x80],
+  [0xc3],
+  [0xe2, 0x82],
+  [0xf0, 0x9f, 0x98],
+]
+
+test "the first bad byte's line is named, wherever it is in either input" (before: List<Filler>)
+    with scenarios {
+  (start, breaks) = each(("", 0), ("Genève €", 0), ("voice,,,\"a\r\n\nb", 2))
+  above = "\u{feff}type,start,duration,note\n{before.map(filler => filler.text).join("")}{start}"
+  reason = "line {2 + before.sum(filler => filler.lines) + breaks}: the text isn't UTF-8"
+  with_tool(() => {
+    for bad in bad_bytes {
+      for input in [concat([above, bad]), concat([above, bad, "\n\n", bad, "\n"])] {
+        write_file("bad", input)
+        expect run_command("bad calls") == refused(1, "bad: {reason}")
+        expect run_command("types bad") == refused(1, "bad: {reason}")
+        expect run_command("types -", input: input) == refused(1, "-: {reason}")
+      }
+    }
+  })
+}
+
 test "a name can't forge a line of the report or of an error" with scenarios {
   with_tool(() => {
     name = "\"a\nb\u{1b}\""
