@@ -46,8 +46,13 @@ fn read_text(name: Str, path: Path?) -> Text {
       and any io.Reader.read_all returned contents { result == contents }
   }
 
-  io.reader_or_stdin(path).read_all().into_text()
-    else fail BadInput { message: "{name}: the text isn't UTF-8" }
+  bytes = io.reader_or_stdin(path).read_all()
+  if bytes.find_invalid_utf8() is some(at) {
+    line = 1 + bytes[..at].count(byte => byte == '\n')
+    fail in_file(name, BadRecord { line, reason: "the text isn't UTF-8" })
+  }
+
+  bytes.into_text() else panic("no byte is invalid")
 }
 
 fn read_records(options: Options) -> List<CallType> {
