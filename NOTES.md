@@ -36,11 +36,16 @@ None.
 - Identical records are separate calls, and a call of 0 seconds adds no load.
 - Files are UTF-8. Columns are found by name, in any order or case, and others are ignored, even
   if they share a name. A column that's read can appear only once, even if both copies would agree.
-- Spaces around a cell are dropped, and empty lines are skipped. Every other row needs as many cells
-  as the header has.
+- A file that isn't UTF-8 is refused before its rows are read. The error names the line with the first
+  bad byte, counting from 1, with blank lines and those inside quotes.
+- Spaces at the ends of an unquoted cell, or just inside a cell's quotes, are dropped. Spaces outside
+  the quotes aren't valid CSV, and are refused.
+- Empty lines are skipped. Every other row needs as many cells as the header has.
 - A type's name has to match in case, and can be listed only once.
 - A start may have a fraction only if it's all zeros. A leap second counts as the second after it.
 - A width or a duration is a whole number of at most 2^56, so 60.0 is refused.
+- Giving `--capacity` or `--trunk` twice is a wrong command line, even with the same value. Repeating
+  `--exact` or `--every-hour` changes nothing.
 - Hours are printed in UTC.
 - `--every-hour` judges the busiest hour, and each hour that starts on a quarter hour of UTC and holds
   a second of a call. A tie for a type's worst hour goes to the earliest.

@@ -387,6 +387,19 @@ test "a bad record is found wherever it is, and its line is named" (
   })
 }
 
+test "spaces outside a cell's quotes are refused, and others around it are dropped" with scenarios {
+  with_tool(() => {
+    for row in [`"voice", "2027-01-04T09:00:00Z", 3600`, `"voice" ,2027-01-04T09:00:00Z,3600`] {
+      ended = run_command("types -", input: "type,start,duration\n{row}\n")
+      expect ended.exit_code == 1 and ended.stdout == ""
+      expect ended.stderr.starts_with("blocking: -: line 2: ")
+    }
+
+    spaced = "type,start,duration\n\" voice \", 2027-01-04T09:00:00Z , 3600\n"
+    expect run_command("types -", input: spaced).exit_code == 0
+  })
+}
+
 test "a byte that isn't UTF-8 has its line named" with scenarios {
   above = "type,start,duration,city\nvoice,2027-01-04T09:00:00Z,60,Genève\n"
   with_tool(() => {
