@@ -50,9 +50,9 @@ The exit code is 0 for a report, whatever its verdict, 1 for records that can't 
 wrong command line or a file that can't be read, and 3 if the report was lost.
 
 Five million calls take about 2 seconds and 800 MB. Exact odds take time that grows with the square
-of the capacity, and with the widest type. With calls up to 30 channels wide, a link of 10,000
-channels takes under a second, and one of 100,000 about a minute. With calls 672 channels wide, a
-link of 13,000 takes about half a minute.
+of the capacity. With a few types, `--capacity` takes under a second for 10,000 channels, 6 seconds
+for 32,000 and about a minute for 100,000, even with calls 672 channels wide. Finding the smallest
+link takes about as long with calls up to 30 channels wide. For wider ones, see "What's slow".
 
 ## Every hour
 
@@ -106,12 +106,30 @@ With `--every-hour`, the smallest link for all the hours gets its own line, for 
 **An order can be more than the smallest link rounded up,** since a larger link can miss a target.
 Take 0.1 erlangs of voice with a target of 1%, and 1 erlang of video, six channels wide, with a target
 of 60%. Eight channels are enough. But video calls can fill 12 or 24 channels and leave none for
-voice, which then misses its target. So with trunks of 24 channels, the order is for 2.
+voice, which then misses its target. So with trunks of 24 channels, the order is for 2. Such an
+order has this line under it:
 
-Judging the order takes time too: with `--every-hour`, a run usually takes up to twice as long, and
-up to three times with a trunk that's somewhat larger than the whole link. A trunk that's far larger
-than both the traffic and the widest type takes no extra time. Each number of trunks that's passed
-over is judged as well: passing over 670 of them, with calls 672 channels wide, takes 8 seconds.
+    Fewer trunks would miss a target, even with more channels than the smallest link.
+
+An order usually adds little time, whatever the trunk's size. It's judged by a quick estimate whose
+error has a proved limit, and by the exact odds wherever that error could change the answer.
+
+## What's slow
+
+Very wide calls can still take time. These were measured on four cores, with one erlang of voice
+(1 channel, 1%) and a type 672 channels wide.
+
+- **Finding the smallest link** takes longer in proportion to the widest type. It's about a minute
+  for a link of 13,000 channels.
+- **`--every-hour` works out every hour's exact odds** on the smallest link, and on the one given by
+  `--capacity`. A month takes 19 seconds for a smallest link of 2,688 channels, and 170 with
+  `--capacity 8064`.
+- **An order for a whole period** takes time that grows with its hours times its channels. That shows
+  if a target of 100% makes the smallest link tiny, so that the rest takes under a second. A month
+  takes 1.2 seconds for an order of 6,720 channels, and 20 for one of 74,592.
+- **Odds that tie with a target,** or are within about a billionth of its last digit, make an order
+  weigh that hour exactly. If every hour ties, it takes as long as `--capacity` of that size would.
+  A month of ties on 2,000 channels, with wide calls alone, takes 1.5 seconds.
 
 ## What's proved
 
@@ -168,10 +186,14 @@ With `--trunk`:
 - An order is for trunks of the size that was given, and its channels are exactly its trunks times
   that size.
 - The ordered link meets every target in the busiest hour, and no link of fewer trunks does. The same
-  holds of the order for the whole period, in every judged hour at once.
+  holds of the order for the whole period, in every judged hour at once. That's by the exact odds,
+  even where an estimate was used.
 - An order never has fewer channels than the smallest link that it's printed under, and the whole
   period never gets fewer trunks than the busiest hour.
-- The option adds a line for each order, and changes no other heading, cell or remark.
+- The line "Fewer trunks would miss a target…" is under an order exactly when it has more trunks than
+  its own section's smallest link, rounded up to whole trunks. That's exactly when the rounded-up
+  link would miss a target.
+- The option adds only those lines for each order, and changes no other heading, cell or remark.
 
 The proofs rely on what Stet's libraries claim about CSV, timestamps and big integers. They cover
 runs that finish without failing a run-time check. They don't say that the recurrence suits your
@@ -195,10 +217,11 @@ If a check fails, the command stops with no report.
 - Parsing the command line, getting the files' bytes, and the errors' words, line numbers and exit
   codes.
 - That hours beyond a limit are refused before any link is sized.
-- That the calculation finishes, and that valid files never fail a run-time check.
+- That the calculation finishes, how long it takes, and that valid files never fail a run-time check.
 - The report's explanation of why a larger link misses a target: that calls of some widths crowd out
   the others.
 
 The tests also compare whole reports, on generated files, with trying every second as the hour's
 start and listing every mix of calls. A script compares the built program with a separate
-calculation on a million records, and on every hour of a month.
+calculation on a million records, and on every hour of a month. Another times `--trunk` and
+`--capacity` on drawn records. slow/wide_calls.py, which is run by hand, times them on whole months.
