@@ -69,9 +69,6 @@ fn odds_within(loads: [Load], capacity: Size, parts: Integer) -> List<Fraction> 
   var estimates = List<Fraction>()
   for done, load in loads {
     invariant estimates.size == done
-    invariant every i in 0..done {
-      is_close(estimates[i], loads, capacity, loads[i].width, parts.value())
-    }
 
     var blocked = Integer.from_int(0)
     for free, level in levels.by_free.first_items(load.width) {

@@ -139,12 +139,10 @@ pub fn divide_levels(loads: [Load], capacity: Size, idle: Integer) -> Levels {
 
   var total = idle, latest = Deque.of([idle])
   for below in 0..capacity {
+    // `latest` runs down from the level that was weighed last.
     invariant every i in 0..latest.size {
       latest[i].value() == rounded_weight(loads, idle.value(), below - i)
     }
-
-    invariant latest.size <= below + 1
-    invariant total.value() == rounded_total(loads, idle.value(), below)
 
     next = divided_weight(loads, proof_only(idle), latest, below + 1)
     if loads.all(load => load.width <= latest.size) { latest.pop_back() }

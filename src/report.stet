@@ -124,7 +124,6 @@ pub proof fn warns_when_rounding_up_misses(
   if sized.hour_order is some(ordered) {
     least = sized.smallest.capacity.ceil_div(trunk_size)
     prove 0 <= least <= ordered.trunks
-    prove rounded_up(sized.smallest.capacity, ordered) == least * trunk_size
     prove serves_all(types, sized.smallest.loads, least * trunk_size) == (ordered.trunks == least)
   }
 

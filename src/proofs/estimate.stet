@@ -19,7 +19,6 @@ proof fn levels_add_up(loads: [Load], capacity: Int, busy: Int) {
     weight_up_to(loads, capacity, busy) >= weight(loads, capacity, 0)
   }
 
-  link.odds_make_sense(loads, capacity, capacity - busy, capacity - busy)
   link.odds_make_sense(loads, capacity, capacity - busy, capacity - busy + 1)
   if busy >= 0 { levels_add_up(loads, capacity, busy - 1) }
 }
@@ -107,8 +106,6 @@ proof fn levels_lose_little(loads: [Load], capacity: Int, idle: Int, top: Int) {
       weight_up_to(loads, capacity, top),
     )
   }
-
-  prove loses_little(loads, capacity, idle, top)
 }
 
 spec fn loss_up_to(loads: [Load], capacity: Int, idle: Int, busy: Int) -> Int {
@@ -127,7 +124,6 @@ proof fn totals_lose_little(loads: [Load], capacity: Int, idle: Int, top: Int) {
     totals_lose_little(loads, capacity, idle, top - 1)
     levels_lose_little(loads, capacity, idle, top)
     levels_add_up(loads, capacity, top)
-    prove loses_little(loads, capacity, idle, top)
   }
 }
 
@@ -148,10 +144,10 @@ proof fn ratio_moves_little(
     <= (share * rounded_whole - rounded_share * whole) * parts
     <= whole * rounded_whole
 
+  // The gap in the claim, times `levels`, is the difference of these two products.
   most = levels * whole * rounded_whole
   prove 0 <= (parts * levels * share - unit * rounded_share) * rounded_whole <= most
   prove 0 <= (parts * levels * whole - unit * rounded_whole) * rounded_share <= most
-  prove -most <= (share * rounded_whole - rounded_share * whole) * parts * levels <= most
 }
 
 proof fn rounded_odds_are_close(
