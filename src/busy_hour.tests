@@ -1,4 +1,5 @@
 import ./model
+import ./samples
 
 fn stream(width: Width, calls: [(Int, Int)]) -> Stream {
   Stream { width, calls: calls.map(((start, duration)) => Call { start, duration }) }
@@ -29,16 +30,8 @@ test "the widest and longest calls at the ends of time don't overflow" {
   expect find([stream(Int.max_value(), [(first, 1 << 56), (last, 1 << 56)])]) == last
 }
 
-// On a coarse grid, ties and calls that touch an edge are common.
-test "agrees with trying every second" (calls: List<(u8, u16, u16)>, is_coarse: Bool) {
-  grid = if is_coarse { 900 } else { 1 }
-  var streams = [Stream { width: 1 }, Stream { width: 2 }, Stream { width: 6 }]
-  for (kind, start, duration) in calls {
-    streams[kind % 3].calls.push(Call {
-      start: Int(start) * grid % 18_000,
-      duration: Int(duration) * grid % 5400,
-    })
-  }
-
+test "agrees with trying every second" (drawn: List<(u8, u16, u16)>, is_coarse: Bool) {
+  calls = samples.calls_of(drawn, is_coarse, start_below: 18_000, duration_below: 5400)
+  streams = samples.streams_of([1, 2, 6], calls)
   expect find(streams) == model.busiest_hour(streams, 18_000 + 5400)
 }

@@ -1,12 +1,13 @@
 import ./link { Link }
 import ./model
+import ./samples
 
 test "an estimate is as close to the model's odds as was asked, however coarse that is" (
   drawn: List<(u8, u16)>,
   size: u8,
   drawn_parts: u16,
 ) {
-  (loads, capacity) = (model.small_loads(drawn), size % 20)
+  (loads, capacity) = (samples.small_loads(drawn), size % 20)
   parts = Integer.from_int(1 + Int(drawn_parts))
   for i, odds in odds_within(loads, capacity, parts) {
     exact = model.blocking(loads, capacity, loads[i].width)
@@ -15,7 +16,7 @@ test "an estimate is as close to the model's odds as was asked, however coarse t
 }
 
 test "a verdict is that of the exact odds" (drawn: List<(u8, u16)>, size: u8, percents: [u8; 3]) {
-  (loads, capacity) = (model.small_loads(drawn), size % 40)
+  (loads, capacity) = (samples.small_loads(drawn), size % 40)
   targets: List<Target> = percents[..loads.size].map(n => Fraction(1 + n % 100, 100))
   if meets_all(loads, targets, capacity) is some(verdict) {
     expect verdict == sizing.meets_all(Link(loads, capacity), targets)

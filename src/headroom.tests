@@ -1,5 +1,5 @@
 import ./link { Link }
-import ./model
+import ./samples
 
 test "a link of a few times the load is ample, unless the target is very strict" {
   loads = [Load { width: 1, seconds: 150 * 3600 }, Load { width: 30, seconds: 5 * 3600 }]
@@ -18,7 +18,7 @@ test "the first ample link, and those just above it, meet every target by their 
   drawn: List<(u8, u16)>,
   one_in: [u16; 3],
 ) {
-  loads = model.small_loads(drawn)
+  loads = samples.small_loads(drawn)
   targets: List<Target> = one_in[..loads.size].map(n => Fraction(1, 1 + Int(n)))
   var first = 0
   while not is_ample(loads, targets, first) { first += 1 }

@@ -1,4 +1,5 @@
 import ./model
+import ./samples
 
 fn starts_for(calls: [(Int, Int)], busiest: Time) -> List<Time> {
   stream = Stream { width: 1, calls: calls.map(((start, duration)) => Call { start, duration }) }
@@ -43,16 +44,9 @@ test "each hour has its own load for every type" {
   expect hours.all(hour => hour.loads[1] == Load { width: 2, seconds: 0 })
 }
 
-test "agrees with trying every quarter hour" (calls: List<(u8, u16, u16)>, is_coarse: Bool) {
-  grid = if is_coarse { 900 } else { 1 }
-  var streams = [Stream { width: 1 }, Stream { width: 2 }, Stream { width: 6 }]
-  for (kind, start, duration) in calls {
-    streams[kind % 3].calls.push(Call {
-      start: Int(start) * grid % 45_000,
-      duration: Int(duration) * grid % 9000,
-    })
-  }
-
+test "agrees with trying every quarter hour" (drawn: List<(u8, u16, u16)>, is_coarse: Bool) {
+  calls = samples.calls_of(drawn, is_coarse, start_below: 45_000, duration_below: 9000)
+  streams = samples.streams_of([1, 2, 6], calls)
   busiest = model.busiest_hour(streams, 54_000) else return
   expect list(streams, busiest) == model.hours_to_judge(streams, busiest, 54_000)
 }

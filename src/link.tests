@@ -1,4 +1,5 @@
 import ./model
+import ./samples
 
 fn odds(loads: [Load], capacity: Size) -> List<Text> {
   link = Link(loads, capacity)
@@ -33,13 +34,13 @@ test "a type that can never fit doesn't affect the others" {
 }
 
 test "agrees with listing every mix of calls" (drawn: List<(u8, u16)>, size: u8) {
-  (loads, capacity) = (model.small_loads(drawn), size % 20)
+  (loads, capacity) = (samples.small_loads(drawn), size % 20)
   expect odds(loads, capacity)
     == loads.map(load => model.blocking(loads, capacity, load.width).lowest_terms())
 }
 
 test "dividing makes the same link as growing it" (drawn: List<(u8, u16)>, capacity: u8) {
-  var loads = model.small_loads(drawn)
+  var loads = samples.small_loads(drawn)
   if each(false, true) { loads.push(Load { width: Int.max_value(), seconds: 3600 }) }
   expect Link.by_division(loads, capacity) == Link.by_growing(loads, capacity)
 }

@@ -3,6 +3,7 @@ import server/scenarios { CommandResult, run_command, write_file }
 import ./fraction { Fraction }
 import ./judged_hours { Hour }
 import ./model
+import ./samples
 import ./traffic { Call, Load, Stream }
 
 const types_file = "type,channels,target\nvoice,1,20%\nvideo,2,40%\n"
@@ -315,25 +316,26 @@ fn Case.added_sections(self, trunk_size: Int?) -> Text {
 
 test "the whole report agrees with the slow models" (
   types: [(u8, u16); 3],
-  calls: DrawnCalls,
+  drawn: DrawnCalls,
   capacity: u8,
   trunk: u8,
   is_coarse: Bool,
 ) with scenarios {
-  var case = Case { streams: [], targets: [], capacity: capacity % 16 }
-  var types_text = "Target,x,type,x,channels\n", calls_text = "duration,type,start\n"
-  for i, (width, target) in types {
-    case.streams.push(Stream { width: 1 + width % 4 })
-    case.targets.push(100 + target % 901)
-    types_text += "{written(case.targets[i])},7,{names[i]},8,{case.streams[i].width}\n"
+  calls = samples.calls_of(drawn, is_coarse, start_below: 18_000, duration_below: 5400)
+  case = Case {
+    streams: samples.streams_of(types.map(((width, _)) => 1 + Int(width) % 4), calls),
+    targets: types.map(((_, target)) => 100 + Int(target) % 901),
+    capacity: capacity % 16,
   }
 
-  grid = if is_coarse { 900 } else { 1 }
-  for hours_east, (kind, start, duration) in calls {
-    call = Call { start: Int(start) * grid % 18_000, duration: Int(duration) * grid % 5400 }
-    case.streams[kind % 3].calls.push(call)
-    local = "{clock(call.start, hours_east)}+0{hours_east}:00"
-    calls_text += "{call.duration},{names[kind % 3]},{local}\n"
+  var types_text = "Target,x,type,x,channels\n", calls_text = "duration,type,start\n"
+  for i, stream in case.streams {
+    types_text += "{written(case.targets[i])},7,{names[i]},8,{stream.width}\n"
+  }
+
+  for hours_east, typed in calls {
+    local = "{clock(typed.call.start, hours_east)}+0{hours_east}:00"
+    calls_text += "{typed.call.duration},{names[typed.kind]},{local}\n"
   }
 
   trunk_size: Int? = each(none, 1 + Int(trunk) % 16)

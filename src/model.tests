@@ -3,6 +3,7 @@
 import big { Integer }
 import ./fraction { Fraction }
 import ./judged_hours { Hour }
+import ./sizing { Target }
 import ./traffic { Load, Stream }
 
 // Tries every hour, and counts its busy channels second by second. All calls end by `end`.
@@ -71,16 +72,10 @@ pub fn blocking(loads: [Load], capacity: Int, width: Int) -> Fraction {
   Fraction { numerator: every_mix.sub(with_room), denominator: every_mix }
 }
 
-// Makes up to three loads, each at most 6 channels wide and under 3 erlangs.
-pub fn small_loads(drawn: [(u8, u16)]) -> List<Load> {
-  drawn.first_items(3)
-    .map(((width, seconds)) => Load { width: 1 + width % 6, seconds: seconds % 10_800 })
-}
+pub fn meets_all(loads: [Load], targets: [Target], capacity: Int) -> Bool {
+  for i, load in loads {
+    if not blocking(loads, capacity, load.width).is_at_most(targets[i]) { return false }
+  }
 
-// Makes an hour from each row, which has the seconds for each width.
-pub fn hours_of(widths: [Int], rows: [List<Int>]) -> List<Hour> {
-  List.filled_by(rows.size, at => Hour {
-    start: 900 * at,
-    loads: List.filled_by(widths.size, i => Load { width: widths[i], seconds: rows[at][i] }),
-  })
+  true
 }

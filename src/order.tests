@@ -1,8 +1,6 @@
-import ./fraction { Fraction }
 import ./model
 import ./period
-
-fn percent(n: Int) -> Target { Fraction(n, 100) }
+import ./samples { percent }
 
 fn trunks_for(hours: [Hour], targets: [Target], trunk_size: TrunkSize) -> Int {
   whole = period.make(hours, targets, sizing.smallest_link(hours[0].loads, targets), none)
@@ -11,20 +9,20 @@ fn trunks_for(hours: [Hour], targets: [Target], trunk_size: TrunkSize) -> Int {
 
 // By the published Erlang B tables, 100 erlangs need 117 channels.
 test "a part of a trunk takes a whole one, and an exact fit takes no more" {
-  hours = model.hours_of([1], [[100 * 3600]])
+  hours = samples.hours_of([1], [[100 * 3600]])
   (trunk_size, trunks) = each((1, 117), (24, 5), (30, 4), (39, 3), (116, 2), (117, 1), (118, 1))
   expect trunks_for(hours, [percent(1)], trunk_size) == trunks
 }
 
 test "no trunks are ordered if no channels are needed" {
-  hours = model.hours_of([1], [[60]])
+  hours = samples.hours_of([1], [[60]])
   expect trunks_for(hours, [percent(100)], each(1, 30, Int.max_value())) == 0
 }
 
 // Eight channels are enough, but twelve let in a second video call, which leaves none for voice.
 // Twenty-four let in a fourth, which does the same.
 test "a trunk that's larger than the smallest link may not do" {
-  hours = model.hours_of([1, 6], [[360, 3600]])
+  hours = samples.hours_of([1, 6], [[360, 3600]])
   expect trunks_for(hours, [percent(1), percent(60)], 11) == 1
   expect trunks_for(hours, [percent(1), percent(60)], 12) == 3
 }
@@ -33,8 +31,8 @@ test "a trunk that's larger than the smallest link may not do" {
 // voice adds less than 10^-100 to that, which no estimate sees.
 test "odds that equal a target meet it, and odds that are barely above it don't" {
   targets = [percent(100), percent(20)]
-  expect trunks_for(model.hours_of([1, 50], [[0, 3600]]), targets, 140) == 1
-  expect not serves(model.hours_of([1, 50], [[1, 3600]])[0].loads, targets, 140)
+  expect trunks_for(samples.hours_of([1, 50], [[0, 3600]]), targets, 140) == 1
+  expect not serves(samples.hours_of([1, 50], [[1, 3600]])[0].loads, targets, 140)
 }
 
 // One channel serves every hour. A lone wide call fills 4 channels in one hour, and 8 in another.
@@ -46,9 +44,9 @@ test "a trunk that's added for one hour may break another, wherever they fall am
   var rows = List.filled(2 * batch_size + 1, List.filled(3, 0))
   rows[fills_four][1] = 360
   targets = [percent(1), percent(100), percent(100)]
-  expect trunks_for(model.hours_of([1, 4, 8], rows), targets, 4) == 2
+  expect trunks_for(samples.hours_of([1, 4, 8], rows), targets, 4) == 2
   rows[fills_eight][2] = 360
-  expect trunks_for(model.hours_of([1, 4, 8], rows), targets, 4) == 3
+  expect trunks_for(samples.hours_of([1, 4, 8], rows), targets, 4) == 3
 }
 
 test "by the model's odds, it's the first number of trunks to meet every target in every hour" (
@@ -56,18 +54,11 @@ test "by the model's odds, it's the first number of trunks to meet every target 
   seconds: [[u16; 2]; 3],
   drawn_size: u8,
 ) {
-  widths = types.map(((width, _)) => 1 + Int(width) % 6)
-  targets = types.map(((_, limit)) => percent(1 + limit % 100))
-  hours = model.hours_of(widths, seconds.map(row => row.map(drawn => Int(drawn) % 7200)))
+  (hours, targets) = samples.small_hours(types, seconds)
   trunk_size = 1 + Int(drawn_size) % 30
   found = trunks_for(hours, targets, trunk_size)
   for trunks in 0..=found {
-    will_do = hours.all(hour => {
-      [0, 1].all(
-        i => model.blocking(hour.loads, trunks * trunk_size, widths[i]).is_at_most(targets[i])
-      )
-    })
-
+    will_do = hours.all(hour => model.meets_all(hour.loads, targets, trunks * trunk_size))
     expect will_do == (trunks == found)
   }
 }

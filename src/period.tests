@@ -1,7 +1,5 @@
-import ./fraction { Fraction }
 import ./model
-
-fn percent(n: Int) -> Target { Fraction(n, 100) }
+import ./samples { percent }
 
 fn sized(hours: [Hour], targets: [Target]) -> Survey {
   make(hours, targets, sizing.smallest_link(hours[0].loads, targets), none).smallest
@@ -9,7 +7,7 @@ fn sized(hours: [Hour], targets: [Target]) -> Survey {
 
 // Twelve channels let in a second video call, which leaves none for voice.
 test "the link for all hours may be larger than any one hour needs" {
-  hours = model.hours_of([1, 6], [[19_800, 0], [360, 3600]])
+  hours = samples.hours_of([1, 6], [[19_800, 0], [360, 3600]])
   targets = [percent(1), percent(60)]
   expect hours.map(hour => sizing.smallest_link(hour.loads, targets).capacity) == [12, 8]
   found = sized(hours, targets)
@@ -17,7 +15,7 @@ test "the link for all hours may be larger than any one hour needs" {
 }
 
 test "a link of 0 channels has no smaller one to miss" {
-  found = sized(model.hours_of([1], [[60], [3600]]), [percent(100)])
+  found = sized(samples.hours_of([1], [[60], [3600]]), [percent(100)])
   expect found.capacity == 0 and found.first_miss_below is none
 }
 
@@ -25,15 +23,10 @@ test "by the model's odds, it's the first capacity to meet every target in every
   types: [(u8, u8); 2],
   seconds: [[u16; 2]; 4],
 ) {
-  widths = types.map(((width, _)) => 1 + Int(width) % 6)
-  targets = types.map(((_, limit)) => percent(1 + limit % 100))
-  hours = model.hours_of(widths, seconds.map(row => row.map(drawn => Int(drawn) % 7200)))
+  (hours, targets) = samples.small_hours(types, seconds)
   found = sized(hours, targets)
   for capacity in 0..=found.capacity {
-    missed = hours.find_where(hour => {
-      [0, 1].any(i => not model.blocking(hour.loads, capacity, widths[i]).is_at_most(targets[i]))
-    })
-
+    missed = hours.find_where(hour => not model.meets_all(hour.loads, targets, capacity))
     expect (missed is none) == (capacity == found.capacity)
     if capacity == found.capacity - 1 { expect found.first_miss_below == missed }
   }

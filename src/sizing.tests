@@ -1,6 +1,5 @@
 import ./model
-
-fn percent(n: Int) -> Target { Fraction(n, 100) }
+import ./samples { percent }
 
 test "matches the published Erlang B tables" {
   expect smallest_link([Load { width: 1, seconds: 10 * 3600 }], [percent(1)]).capacity == 18
@@ -33,7 +32,7 @@ test "by the model's odds, it's the first capacity to meet every target" (
   drawn: List<(u8, u16)>,
   limits: [u8; 3],
 ) {
-  loads = model.small_loads(drawn)
+  loads = samples.small_loads(drawn)
   targets = limits[..loads.size].map(limit => percent(20 + limit % 81))
   found = smallest_link(loads, targets).capacity
   for capacity in 0..=found {
