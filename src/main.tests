@@ -1,18 +1,39 @@
 // These tests run the real main on a simulated machine.
-import server/scenarios { CommandResult, run_command, write_file }
+import server/scenarios { CommandResult, read_file_bytes, run_command, write_file }
 import ./report_model { Case, clock, duration_below, names, start_below, written }
 import ./samples
 
-const types_file = "type,channels,target\nvoice,1,20%\nvideo,2,40%\n"
+const calls_header = "type,start,duration\n"
+
+fn types_csv(rows: Str) -> Text { "type,channels,target\n{rows}\n" }
+
+fn calls_csv(rows: Str) -> Text { "{calls_header}{rows}\n" }
 
 // The busiest hour is from 09:30 to 10:30. Each type has one erlang in it, since the voice call
 // crosses both of its edges. The weights of 0 to 4 busy channels are 1, 1, 3/2, 7/6 and 25/24.
-const calls_file = """
-  type,start,duration
+const calls_file = calls_header + """
   video,2027-01-04T10:00:00Z,1800
   voice,2027-01-04T15:00:00Z,600
   voice,2027-01-04T09:00:00Z,7200
   video,2027-01-04T09:30:00Z,1800
+  """
+
+const one_voice_call = "voice,2027-01-04T09:00:00Z,3600"
+
+const voice_then_video = """
+  voice,2027-01-04T09:00:00Z,3600
+  voice,2027-01-04T09:00:00Z,3600
+  voice,2027-01-04T09:00:00Z,3600
+  voice,2027-01-04T09:00:00Z,3600
+  voice,2027-01-04T09:00:00Z,3600
+  voice,2027-01-04T09:00:00Z,3600
+  video,2027-01-04T15:00:00Z,3600
+  """
+
+// If video is 6 channels wide, it can fill 12 or 24 channels and leave none for voice.
+const voice_beside_video = """
+  voice,2027-01-04T09:00:00Z,360
+  video,2027-01-04T09:00:00Z,3600
   """
 
 const hour_section = """
@@ -29,13 +50,24 @@ const smallest_section = """
   video  38.6861%     40%  met
   """
 
+// Runs `scene` on a machine that has these two files, named types and calls.
+fn with_files(types: Str, calls: Str, scene: fn()) {
+  scenarios.run(main, autostart: false, files: [("types", types), ("calls", calls)], scene)
+}
+
+// Does the same, given just the rows below each file's header.
+fn with_records(types: Str, calls: Str, scene: fn()) {
+  with_files(types_csv(types), calls_csv(calls), scene)
+}
+
 fn with_tool(scene: fn()) {
-  scenarios.run(
-    main,
-    autostart: false,
-    files: [("types", types_file), ("calls", calls_file)],
-    scene,
-  )
+  with_files(types_csv("voice,1,20%\nvideo,2,40%"), calls_file, scene)
+}
+
+// Runs the command with `types` and then `args`. The calls are on standard input too.
+fn check_report(args: Str, expected: Str) {
+  input = read_file_bytes("calls") else panic("with_files wrote it")
+  expect run_command("types {args}", input: input) == CommandResult { stdout: "{expected}\n" }
 }
 
 fn refused(exit_code: u8, message: Str) -> CommandResult {
@@ -64,7 +96,7 @@ test "one bad record stops the run, and no report is printed" with scenarios {
 
 test "records with no traffic can't size a link" with scenarios {
   with_tool(() => {
-    expect run_command("types -", input: "type,start,duration\n")
+    expect run_command("types -", input: calls_header)
       == refused(1, "there's no busiest hour, because no call lasts a second")
   })
 }
@@ -96,12 +128,7 @@ test "judges the link that's asked about" with scenarios {
 
 test "a link that's larger than the smallest may miss a target, and the report says why"
     with scenarios {
-  with_tool(() => {
-    write_file("types", "type,channels,target\nvoice,1,1%\nvideo,6,60%\n")
-    write_file(
-      "calls",
-      "type,start,duration\nvoice,2027-01-04T09:00:00Z,360\nvideo,2027-01-04T09:00:00Z,3600\n",
-    )
+  with_records("voice,1,1%\nvideo,6,60%", voice_beside_video, () => {
     output = run_command("types calls -c 12").stdout
     expect output.contains("A link of 12 channels doesn't meet every target.")
     expect output.contains("A smaller link does: this one lets in more calls of some widths")
@@ -111,9 +138,8 @@ test "a link that's larger than the smallest may miss a target, and the report s
 
 // The eighth channel lets in a second conference call, which leaves less room for video.
 test "wide calls aren't blamed when they're the ones crowded out" with scenarios {
-  with_tool(() => {
-    write_file("types", "type,channels,target\nconference,4,50%\nvideo,6,35%\n")
-    rows = "conference,2027-01-04T09:00:00Z,1800\nvideo,2027-01-04T09:00:00Z,36\n"
+  calls = "conference,2027-01-04T09:00:00Z,1800\nvideo,2027-01-04T09:00:00Z,36"
+  with_records("conference,4,50%\nvideo,6,35%", calls, () => {
     odds = """
       A link of 8 channels doesn't meet every target.
       type         refused  target  verdict
@@ -126,7 +152,7 @@ test "wide calls aren't blamed when they're the ones crowded out" with scenarios
       conference  33.7748%     50%  met
       video       33.7748%     35%  met
       """
-    output = run_command("types - -c 8", input: "type,start,duration\n{rows}").stdout
+    output = run_command("types - -c 8", input: calls_csv(calls)).stdout
     expect output.lines()[5..] == odds.lines()
   })
 }
@@ -135,7 +161,7 @@ test "of two tied hours, the earlier is sized, whichever is listed first" with s
   with_tool(() => {
     (early, late) = ("voice,2027-01-04T09:00:00Z,3600", "video,2027-01-04T15:00:00Z,1800")
     rows = each("{early}\n{late}", "{late}\n{early}")
-    output = run_command("types -", input: "type,start,duration\n{rows}").stdout
+    output = run_command("types -", input: calls_csv(rows)).stdout
     expect output.starts_with("The busiest hour starts at 2027-01-04T09:00:00Z.")
     expect output.contains("The smallest link that meets every target has 3 channels.")
   })
@@ -143,11 +169,9 @@ test "of two tied hours, the earlier is sized, whichever is listed first" with s
 
 // One erlang on two channels is refused exactly one time in five.
 test "a verdict comes from the exact odds, and not from the rounded ones" with scenarios {
-  with_tool(() => {
-    write_file("calls", "type,start,duration\nvoice,2027-01-04T09:00:00Z,3600\n")
-    (target, link_verdict, verdict) =
-      each(("20%", "meets", "met"), ("19.999999999999999999999%", "doesn't meet", "missed"))
-    write_file("types", "type,channels,target\nvoice,1,{target}\n")
+  (target, link_verdict, verdict) =
+    each(("20%", "meets", "met"), ("19.999999999999999999999%", "doesn't meet", "missed"))
+  with_records("voice,1,{target}", one_voice_call, () => {
     lines = run_command("types calls -c 2").stdout.lines()
     expect lines[4] == "A link of 2 channels {link_verdict} every target."
     expect lines[6].words().list() == ["voice", "20.0000%", target, verdict]
@@ -252,12 +276,12 @@ test "a bad record is found wherever it is, and its line is named" (
 test "spaces outside a cell's quotes are refused, and others around it are dropped" with scenarios {
   with_tool(() => {
     for row in [`"voice", "2027-01-04T09:00:00Z", 3600`, `"voice" ,2027-01-04T09:00:00Z,3600`] {
-      ended = run_command("types -", input: "type,start,duration\n{row}\n")
+      ended = run_command("types -", input: calls_csv(row))
       expect ended.exit_code == 1 and ended.stdout == ""
       expect ended.stderr.starts_with("blocking: -: line 2: ")
     }
 
-    spaced = "type,start,duration\n\" voice \", 2027-01-04T09:00:00Z , 3600\n"
+    spaced = calls_csv(`" voice ", 2027-01-04T09:00:00Z , 3600`)
     expect run_command("types -", input: spaced).exit_code == 0
   })
 }
@@ -301,10 +325,10 @@ test "the first bad byte's line is named, wherever it is in either input" (befor
 test "a name can't forge a line of the report or of an error" with scenarios {
   with_tool(() => {
     name = "\"a\nb\u{1b}\""
-    calls = "type,start,duration\n{name},2027-01-04T09:00:00Z,3600\n"
+    calls = calls_csv("{name},2027-01-04T09:00:00Z,3600")
     expect run_command("types -", input: calls)
       == refused(1, `-: line 2: type "a\x0ab\x1b" isn't one of the call types`)
-    write_file("types", "type,channels,target\n{name},1,20%\n")
+    write_file("types", types_csv("{name},1,20%"))
     expect run_command("types -", input: calls).stdout.lines()[6..]
       == ["a\u{fffd}b\u{fffd}  20.0000%     20%  met"]
   })
@@ -312,26 +336,13 @@ test "a name can't forge a line of the report or of an error" with scenarios {
 
 // Runs the command with --every-hour and without it, which prints only the usual report.
 fn check_every_hour(args: Str, types: Str, calls: Str, usual: Str, added: Str) {
-  with_tool(() => {
-    write_file("types", "type,channels,target\n{types}\n")
-    input = "type,start,duration\n{calls}\n"
-    write_file("calls", input)
-    expect run_command("types {args}", input: input) == CommandResult { stdout: "{usual}\n" }
-    expect run_command("types {args} --every-hour", input: input)
-      == CommandResult { stdout: "{usual}\n\n{added}\n" }
+  with_records(types, calls, () => {
+    check_report(args, usual)
+    check_report("{args} --every-hour", "{usual}\n\n{added}")
   })
 }
 
 test "a quieter hour with wide calls needs a larger link than the busiest" with scenarios {
-  calls = """
-    voice,2027-01-04T09:00:00Z,3600
-    voice,2027-01-04T09:00:00Z,3600
-    voice,2027-01-04T09:00:00Z,3600
-    voice,2027-01-04T09:00:00Z,3600
-    voice,2027-01-04T09:00:00Z,3600
-    voice,2027-01-04T09:00:00Z,3600
-    video,2027-01-04T15:00:00Z,3600
-    """
   usual = """
     The busiest hour starts at 2027-01-04T09:00:00Z.
     type   channels  seconds  erlangs  exactly
@@ -364,7 +375,7 @@ test "a quieter hour with wide calls needs a larger link than the busiest" with 
     voice         1        0   0.0000  0
     video         6     3600   1.0000  1
     """
-  check_every_hour("calls --capacity 16", "voice,1,1%\nvideo,6,5%", calls, usual, added)
+  check_every_hour("calls --capacity 16", "voice,1,1%\nvideo,6,5%", voice_then_video, usual, added)
 }
 
 test "each type has its own worst hour" with scenarios {
@@ -602,9 +613,7 @@ test "hours beyond a limit are refused, before a link that would take years is w
     ("0000-01-01T00:44:59Z,1", out_of_range),
     ("9999-12-31T23:59:59Z,2", out_of_range),
   )
-  with_tool(() => {
-    write_file("types", "type,channels,target\nvoice,1,1%\nvideo,6,5%\n")
-    write_file("calls", "type,start,duration\nvoice,{call}\n")
+  with_records("voice,1,1%\nvideo,6,5%", "voice,{call}", () => {
     expect run_command("types calls --every-hour") == refused(1, message)
     expect run_command("types calls --every-hour -c 1000000000") == refused(1, message)
     expect run_command("types calls").exit_code == 0
@@ -612,9 +621,7 @@ test "hours beyond a limit are refused, before a link that would take years is w
 }
 
 test "the most hours are all judged, and their counts have commas" with scenarios {
-  with_tool(() => {
-    write_file("types", "type,channels,target\nvoice,1,20%\n")
-    write_file("calls", "type,start,duration\nvoice,2027-01-04T09:00:00Z,{39_997 * 900}\n")
+  with_records("voice,1,20%", "voice,2027-01-04T09:00:00Z,{39_997 * 900}", () => {
     lines = run_command("types calls --every-hour -c 1").stdout.lines()
     expect lines[12] == "A link of 1 channel misses a target in 39,998 of 40,000 hours."
     expect lines[14] == "voice  50.0000%     20%  missed         39,998  2027-01-04T09:00:00Z"
@@ -624,18 +631,16 @@ test "the most hours are all judged, and their counts have commas" with scenario
 
 // Runs the command with --trunk, and then without it, which leaves out only the orders.
 fn check_trunk(args: Str, trunk_size: Int, types: Str, calls: Str, expected: Str) {
-  with_tool(() => {
-    write_file("types", "type,channels,target\n{types}\n")
-    input = "type,start,duration\n{calls}\n"
-    write_file("calls", input)
-    expect run_command("types {args} --trunk {trunk_size}", input: input)
-      == CommandResult { stdout: "{expected}\n" }
-    usual = expected.lines()
-      .filter(line => not line.starts_with("Order ") and not line.starts_with("Fewer trunks "))
-      .join("\n")
-    expect run_command("types {args}", input: input) == CommandResult { stdout: "{usual}\n" }
+  usual = expected.lines()
+    .filter(line => not line.starts_with("Order ") and not line.starts_with("Fewer trunks "))
+    .join("\n")
+  with_records(types, calls, () => {
+    check_report("{args} --trunk {trunk_size}", expected)
+    check_report(args, usual)
   })
 }
+
+const mixed_types = "voice,1,1%\nconference,3,2%\nvideo,6,5%"
 
 const mixed_calls = """
   voice,2027-01-04T09:00:00Z,3600
@@ -647,16 +652,6 @@ const mixed_calls = """
   conference,2027-01-04T09:00:00Z,3600
   video,2027-01-04T09:00:00Z,3600
   video,2027-01-04T09:10:00Z,1800
-  """
-
-const voice_then_video = """
-  voice,2027-01-04T09:00:00Z,3600
-  voice,2027-01-04T09:00:00Z,3600
-  voice,2027-01-04T09:00:00Z,3600
-  voice,2027-01-04T09:00:00Z,3600
-  voice,2027-01-04T09:00:00Z,3600
-  voice,2027-01-04T09:00:00Z,3600
-  video,2027-01-04T15:00:00Z,3600
   """
 
 test "the order goes under the smallest link's table" with scenarios {
@@ -674,7 +669,7 @@ test "the order goes under the smallest link's table" with scenarios {
     video       4.3338%      5%  met
     Order 2 trunks of 24 channels, for a link of 48 channels.
     """
-  check_trunk("calls", 24, "voice,1,1%\nconference,3,2%\nvideo,6,5%", mixed_calls, expected)
+  check_trunk("calls", 24, mixed_types, mixed_calls, expected)
 }
 
 test "--capacity needn't be a whole number of trunks" with scenarios {
@@ -698,13 +693,7 @@ test "--capacity needn't be a whole number of trunks" with scenarios {
     video       4.3338%      5%  met
     Order 2 trunks of 30 channels, for a link of 60 channels.
     """
-  check_trunk(
-    "- --capacity 31",
-    30,
-    "voice,1,1%\nconference,3,2%\nvideo,6,5%",
-    mixed_calls,
-    expected,
-  )
+  check_trunk("- --capacity 31", 30, mixed_types, mixed_calls, expected)
 }
 
 test "the whole period has its own order" with scenarios {
@@ -777,7 +766,7 @@ test "one trunk and one channel are in the singular" with scenarios {
     voice  50.0000%     50%  met      1/2
     Order 1 trunk of 1 channel, for a link of 1 channel.
     """
-  check_trunk("calls --exact", 1, "voice,1,50%", "voice,2027-01-04T09:00:00Z,3600", expected)
+  check_trunk("calls --exact", 1, "voice,1,50%", one_voice_call, expected)
 }
 
 test "a link of 0 channels takes 0 trunks" with scenarios {
@@ -810,18 +799,16 @@ test "an order's channels have commas" with scenarios {
     voice  0.3067%      1%  met
     Order 1 trunk of 2,016 channels, for a link of 2,016 channels.
     """
-  check_trunk("calls", 2016, "voice,1,1%", "voice,2027-01-04T09:00:00Z,3600", expected)
+  check_trunk("calls", 2016, "voice,1,1%", one_voice_call, expected)
 }
 
 // Eight channels let in a video call at 15:00, which leaves none for voice.
 test "an order passes over a link that's large enough but misses a target" with scenarios {
-  with_tool(() => {
-    write_file("types", "type,channels,target\nvoice,1,1%\nvideo,8,100%\n")
-    (voice, video) = ("voice,2027-01-04T09:00:00Z,3600\n", "video,2027-01-04T15:00:00Z,300\n")
-    one = "Order 1 trunk of 8 channels, for a link of 8 channels."
-    two = "Order 2 trunks of 8 channels, for a link of 16 channels."
-    (voice_calls, for_busiest) = each((2, one), (0, two))
-    write_file("calls", "type,start,duration\n{voice.repeat(voice_calls)}{video}")
+  (voice, video) = ("voice,2027-01-04T09:00:00Z,3600\n", "video,2027-01-04T15:00:00Z,300")
+  one = "Order 1 trunk of 8 channels, for a link of 8 channels."
+  two = "Order 2 trunks of 8 channels, for a link of 16 channels."
+  (voice_calls, for_busiest) = each((2, one), (0, two))
+  with_records("voice,1,1%\nvideo,8,100%", voice.repeat(voice_calls) + video, () => {
     output = run_command("types calls --every-hour --trunk 8").stdout
     expect output.lines().filter(line => line.starts_with("Order ")) == [for_busiest, two]
   })
@@ -849,10 +836,6 @@ test "an order that's above the smallest link rounded up says why" with scenario
 }
 
 test "the whole period's order says why too" with scenarios {
-  calls = """
-    voice,2027-01-04T09:00:00Z,360
-    video,2027-01-04T09:00:00Z,3600
-    """
   expected = """
     The busiest hour starts at 2027-01-04T09:00:00Z.
     type   channels  seconds  erlangs  exactly
@@ -878,14 +861,10 @@ test "the whole period's order says why too" with scenarios {
     voice         1      360   0.1000  1/10
     video         6      900   0.2500  1/4
     """
-  check_trunk("calls --every-hour", 24, "voice,1,1%\nvideo,6,60%", calls, expected)
+  check_trunk("calls --every-hour", 24, "voice,1,1%\nvideo,6,60%", voice_beside_video, expected)
 }
 
 test "an order that only rounds up needs no reason" with scenarios {
-  calls = """
-    voice,2027-01-04T09:00:00Z,360
-    video,2027-01-04T09:00:00Z,3600
-    """
   expected = """
     The busiest hour starts at 2027-01-04T09:00:00Z.
     type   channels  seconds  erlangs  exactly
@@ -898,7 +877,7 @@ test "an order that only rounds up needs no reason" with scenarios {
     video  50.0039%     60%  met
     Order 1 trunk of 10 channels, for a link of 10 channels.
     """
-  check_trunk("calls", 10, "voice,1,1%\nvideo,6,60%", calls, expected)
+  check_trunk("calls", 10, "voice,1,1%\nvideo,6,60%", voice_beside_video, expected)
 }
 
 test "each order's reason goes by its own section" with scenarios {
@@ -941,9 +920,7 @@ test "each order's reason goes by its own section" with scenarios {
 }
 
 test "a count of trunks has commas too" with scenarios {
-  with_tool(() => {
-    write_file("types", "type,channels,target\nvideo,2000,50%\n")
-    write_file("calls", "type,start,duration\nvideo,2027-01-04T09:00:00Z,3600\n")
+  with_records("video,2000,50%", "video,2027-01-04T09:00:00Z,3600", () => {
     expect run_command("types calls --trunk 2").stdout.lines()[7..]
       == ["Order 1,000 trunks of 2 channels, for a link of 2,000 channels."]
   })
