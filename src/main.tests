@@ -3,15 +3,15 @@ import server/scenarios { CommandResult, read_file_bytes, run_command, write_fil
 import ./report_model { Case, clock, duration_below, names, start_below, written }
 import ./samples
 
-const calls_header = "type,start,duration\n"
+pub const calls_header = "type,start,duration\n"
 
-fn types_csv(rows: Str) -> Text { "type,channels,target\n{rows}\n" }
+pub fn types_csv(rows: Str) -> Text { "type,channels,target\n{rows}\n" }
 
-fn calls_csv(rows: Str) -> Text { "{calls_header}{rows}\n" }
+pub fn calls_csv(rows: Str) -> Text { "{calls_header}{rows}\n" }
 
 // The busiest hour is from 09:30 to 10:30. Each type has one erlang in it, since the voice call
 // crosses both of its edges. The weights of 0 to 4 busy channels are 1, 1, 3/2, 7/6 and 25/24.
-const calls_file = calls_header + """
+pub const calls_file = calls_header + """
   video,2027-01-04T10:00:00Z,1800
   voice,2027-01-04T15:00:00Z,600
   voice,2027-01-04T09:00:00Z,7200
@@ -60,7 +60,7 @@ fn with_records(types: Str, calls: Str, scene: fn()) {
   with_files(types_csv(types), calls_csv(calls), scene)
 }
 
-fn with_tool(scene: fn()) {
+pub fn with_tool(scene: fn()) {
   with_files(types_csv("voice,1,20%\nvideo,2,40%"), calls_file, scene)
 }
 
@@ -70,7 +70,7 @@ fn check_report(args: Str, expected: Str) {
   expect run_command("types {args}", input: input) == CommandResult { stdout: "{expected}\n" }
 }
 
-fn refused(exit_code: u8, message: Str) -> CommandResult {
+pub fn refused(exit_code: u8, message: Str) -> CommandResult {
   CommandResult { exit_code, stderr: "blocking: {message}\n" }
 }
 
@@ -79,32 +79,6 @@ test "sizes the link, from a file or from standard input" with scenarios {
     expected = CommandResult { stdout: "{hour_section}\n\n{smallest_section}\n" }
     expect run_command("types calls") == expected
     expect run_command("types -", input: calls_file) == expected
-  })
-}
-
-test "one bad record stops the run, and no report is printed" with scenarios {
-  with_tool(() => {
-    write_file("more", calls_file + "\nfax,2027-01-04T09:00:00Z,60\n")
-    expect run_command("types more")
-      == refused(1, `more: line 6: type "fax" isn't one of the call types`)
-    expect run_command("calls types")
-      == refused(1, "calls: line 1: the header has no column named channels")
-    write_file("binary", [0xff, 0xfe])
-    expect run_command("types binary") == refused(1, "binary: line 1: the text isn't UTF-8")
-  })
-}
-
-test "records with no traffic can't size a link" with scenarios {
-  with_tool(() => {
-    expect run_command("types -", input: calls_header)
-      == refused(1, "there's no busiest hour, because no call lasts a second")
-  })
-}
-
-test "a missing file or operand exits with 2" with scenarios {
-  with_tool(() => {
-    expect run_command("types gone") == refused(2, `"gone": no such file or folder`)
-    expect run_command("types").exit_code == 2
   })
 }
 
@@ -122,7 +96,6 @@ test "judges the link that's asked about" with scenarios {
       .contains("A link of 4 channels meets every target.")
     expect run_command("types calls -c 0").stdout.contains("voice  100.0000%     20%  missed")
     expect run_command("types calls -c 99").stdout.contains("voice  <0.0001%     20%  met")
-    expect run_command("types calls -c -1").exit_code == 2
   })
 }
 
@@ -244,93 +217,6 @@ test "the whole report agrees with the slow models" (
           refused(1, "there's no busiest hour, because no call lasts a second")
         }
     }
-  })
-}
-
-// What may come before a bad record: a call, an empty line, or a call with a note of two lines.
-table Filler | text: Str                                  | lines: Int {
-  call       | "voice,2027-01-04T09:00:00Z,60,\n"         | 1
-  windows    | "video,2027-01-04T09:00:00Z,60,\r\n"       | 1
-  empty      | "\n"                                       | 1
-  long_note  | "voice,2027-01-04T09:00:00Z,60,\"a\nb\"\n" | 2
-}
-
-test "a bad record is found wherever it is, and its line is named" (
-  before: List<Filler>,
-  after: List<Filler>,
-) with scenarios {
-  (row, reason) = each(
-    ("fax,2027-01-04T09:00:00Z,0,", `type "fax" isn't one of the call types`),
-    (",,,", `type "" isn't one of the call types`),
-    ("voice,2027-01-04T09:00:00Z,1.0,", `duration "1.0" isn't a whole number`),
-    ("voice,2027-01-04T09:00:00Z,60", "a row has a different number of cells than the header"),
-  )
-  (above, below) = (before.map(filler => filler.text), after.map(filler => filler.text))
-  line = 2 + before.sum(filler => filler.lines)
-  with_tool(() => {
-    write_file("calls", "type,start,duration,note\n{above.join("")}{row}\n{below.join("")}")
-    expect run_command("types calls") == refused(1, "calls: line {line}: {reason}")
-  })
-}
-
-test "spaces outside a cell's quotes are refused, and others around it are dropped" with scenarios {
-  with_tool(() => {
-    for row in [`"voice", "2027-01-04T09:00:00Z", 3600`, `"voice" ,2027-01-04T09:00:00Z,3600`] {
-      ended = run_command("types -", input: calls_csv(row))
-      expect ended.exit_code == 1 and ended.stdout == ""
-      expect ended.stderr.starts_with("blocking: -: line 2: ")
-    }
-
-    spaced = calls_csv(`" voice ", 2027-01-04T09:00:00Z , 3600`)
-    expect run_command("types -", input: spaced).exit_code == 0
-  })
-}
-
-test "a byte that isn't UTF-8 has its line named" with scenarios {
-  above = "type,start,duration,city\nvoice,2027-01-04T09:00:00Z,60,Genève\n"
-  with_tool(() => {
-    write_file("calls", concat([above, "voice,2027-01-04T09:00:00Z,60,Z", [0xfc], "rich\n"]))
-    expect run_command("types calls") == refused(1, "calls: line 3: the text isn't UTF-8")
-  })
-}
-
-// A stray first byte, a stray later one, an overlong newline, a surrogate, and cut-off characters.
-const bad_bytes: List<List<u8>> = [
-  [0xfc],
-  [0x80],
-  [0xc0, 0x8a],
-  [0xed, 0xa0, 0x80],
-  [0xc3],
-  [0xe2, 0x82],
-  [0xf0, 0x9f, 0x98],
-]
-
-test "the first bad byte's line is named, wherever it is in either input" (before: List<Filler>)
-    with scenarios {
-  (start, breaks) = each(("", 0), ("Genève €", 0), ("voice,,,\"a\r\n\nb", 2))
-  above = "\u{feff}type,start,duration,note\n{before.map(filler => filler.text).join("")}{start}"
-  reason = "line {2 + before.sum(filler => filler.lines) + breaks}: the text isn't UTF-8"
-  with_tool(() => {
-    for bad in bad_bytes {
-      for input in [concat([above, bad]), concat([above, bad, "\n\n", bad, "\n"])] {
-        write_file("bad", input)
-        expect run_command("bad calls") == refused(1, "bad: {reason}")
-        expect run_command("types bad") == refused(1, "bad: {reason}")
-        expect run_command("types -", input: input) == refused(1, "-: {reason}")
-      }
-    }
-  })
-}
-
-test "a name can't forge a line of the report or of an error" with scenarios {
-  with_tool(() => {
-    name = "\"a\nb\u{1b}\""
-    calls = calls_csv("{name},2027-01-04T09:00:00Z,3600")
-    expect run_command("types -", input: calls)
-      == refused(1, `-: line 2: type "a\x0ab\x1b" isn't one of the call types`)
-    write_file("types", types_csv("{name},1,20%"))
-    expect run_command("types -", input: calls).stdout.lines()[6..]
-      == ["a\u{fffd}b\u{fffd}  20.0000%     20%  met"]
   })
 }
 
@@ -932,34 +818,5 @@ test "a trunk that would take years to weigh is ordered at once" with scenarios 
     size = "9,223,372,036,854,775,807 channels"
     one = "Order 1 trunk of {size}, for a link of {size}."
     expect output.lines().filter(line => line.starts_with("Order ")) == [one, one]
-  })
-}
-
-test "a trunk's size has to be a whole number, at least 1" with scenarios {
-  with_tool(() => {
-    size = each(" 0", " -24", " 1.5", " 24.0", " 2,016", " T1", "=", "")
-    ended = run_command("types calls --trunk{size}")
-    expect ended.exit_code == 2 and ended.stdout == ""
-    expect ended.stderr.lines()[0].contains("--trunk")
-  })
-}
-
-test "--capacity or --trunk can't be given twice, in any spelling" with scenarios {
-  capacities = ["-c 3", "-c3", "--capacity 30", "--capacity=3", "-c x"]
-  trunks = ["--trunk 24", "--trunk=24", "--trunk 30", "--trunk 0", "--trunk x"]
-  (name, spellings) = each(("--capacity", capacities), ("--trunk", trunks))
-  (first, second) = (each(spellings), each(spellings))
-  with_tool(() => {
-    for args in ["types calls {first} {second}", "{first} types --exact calls {second}"] {
-      expect run_command(args) == refused(2, "{name} was given twice (see --help)")
-    }
-  })
-}
-
-test "repeating --exact or --every-hour changes nothing" with scenarios {
-  flag = each("--exact", "--every-hour")
-  with_tool(() => {
-    once = run_command("types calls {flag}")
-    expect once.exit_code == 0 and run_command("types calls {flag} {flag}") == once
   })
 }
