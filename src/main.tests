@@ -19,6 +19,8 @@ pub const calls_file = calls_header + """
   video,2027-01-04T09:30:00Z,1800
   """
 
+pub const mixed_types = "voice,1,1%\nconference,3,2%\nvideo,6,5%"
+
 pub const one_voice_call = "voice,2027-01-04T09:00:00Z,3600"
 
 pub const voice_then_video = """
@@ -38,7 +40,7 @@ pub const voice_beside_video = """
   """
 
 // Runs `scene` on a machine that has these two files, named types and calls.
-fn with_files(types: Str, calls: Str, scene: fn()) {
+pub fn with_files(types: Str, calls: Str, scene: fn()) {
   scenarios.run(main, autostart: false, files: [("types", types), ("calls", calls)], scene)
 }
 

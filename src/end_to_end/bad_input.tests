@@ -1,6 +1,6 @@
 // Files that can't be used stop the run with exit code 1, and the error says where and why.
 import server/scenarios { run_command, write_file }
-import ../main { calls_csv, calls_file, calls_header, refused, types_csv, with_tool }
+import ../main { calls_csv, calls_file, calls_header, refused, types_csv, with_records, with_tool }
 
 test "one bad record stops the run, and no report is printed" with scenarios {
   with_tool(() => {
@@ -18,6 +18,21 @@ test "records with no traffic can't size a link" with scenarios {
   with_tool(() => {
     expect run_command("types -", input: calls_header)
       == refused(1, "there's no busiest hour, because no call lasts a second")
+  })
+}
+
+test "calls of 0 seconds aren't traffic" with scenarios {
+  with_records("voice,1,1%", "voice,2027-01-04T09:00:00Z,0", () => {
+    expect run_command("types calls")
+      == refused(1, "there's no busiest hour, because no call lasts a second")
+  })
+}
+
+test "a type's name has to match in case" with scenarios {
+  calls = "voice,2027-01-04T09:00:00Z,60\n\nVoice,2027-01-04T09:05:00Z,60"
+  with_records("voice,1,1%", calls, () => {
+    expect run_command("types calls")
+      == refused(1, `calls: line 4: type "Voice" isn't one of the call types`)
   })
 }
 

@@ -1,7 +1,8 @@
 // What --trunk adds to the report.
 import server/scenarios { run_command }
 import ../main {
-  check_report, one_voice_call, voice_beside_video, voice_then_video, with_records, with_tool,
+  check_report, mixed_types, one_voice_call, voice_beside_video, voice_then_video, with_records,
+  with_tool,
 }
 
 // Runs the command with --trunk, and then without it, which leaves out only the orders.
@@ -14,8 +15,6 @@ fn check_trunk(args: Str, trunk_size: Int, types: Str, calls: Str, expected: Str
     check_report(args, usual)
   })
 }
-
-const mixed_types = "voice,1,1%\nconference,3,2%\nvideo,6,5%"
 
 const mixed_calls = """
   voice,2027-01-04T09:00:00Z,3600
@@ -208,6 +207,24 @@ test "an order that's above the smallest link rounded up says why" with scenario
     Fewer trunks would miss a target, even with more channels than the smallest link.
     """
   check_trunk("calls", 24, "voice,1,1%\nvideo,24,100%", calls, expected)
+}
+
+test "an order goes by every digit of a long target" with scenarios {
+  calls = "{one_voice_call}\nvideo,2027-01-04T09:00:00Z,3600"
+  expected = """
+    The busiest hour starts at 2027-01-04T09:00:00Z.
+    type   channels  seconds  erlangs  exactly
+    voice         1     3600   1.0000  1
+    video        24     3600   1.0000  1
+
+    The smallest link that meets every target has 4 channels.
+    type     refused                   target  verdict
+    voice    1.5385%  2.39382045245534601690%  met
+    video  100.0000%                     100%  met
+    Order 4 trunks of 24 channels, for a link of 96 channels.
+    Fewer trunks would miss a target, even with more channels than the smallest link.
+    """
+  check_trunk("calls", 24, "voice,1,2.39382045245534601690%\nvideo,24,100%", calls, expected)
 }
 
 test "the whole period's order says why too" with scenarios {
