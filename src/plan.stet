@@ -1,17 +1,17 @@
 // Sizes the link for the busiest hour of the records, and weighs the one that the user asked about.
 // On request, it does the same for every hour, and works out how many trunks to order.
 import ./busy_hour { channel_seconds, has_begun }
-import ./judged_hours { Hour, Limit, are_hours_of, has_one_out_of_range, has_too_many }
+import ./judged_hours { Hour, are_hours_of, has_one_out_of_range, has_own_loads, has_too_many }
 import ./link { Link }
 import ./order { Order, TrunkSize, is_order_for }
 import ./period { Period, is_period_for }
 import ./records { CallType }
-import ./sizing { Target, is_within }
-import ./traffic { Load, Stream, Time, overlap }
+import ./sizing { Target, is_enough }
+import ./traffic { Stream }
 
 // Each link has one load for each call type, in the same order.
 pub data Plan {
-  hour_start: Time,
+  busiest_hour: Hour,
   smallest: Link,
   asked: Link?,
   hour_order: Order?,
@@ -34,30 +34,12 @@ pub spec fn is_busiest_hour(streams: [Stream], hour_start: Int) -> Bool {
     }
 }
 
-// Each type's load has that type's width, and the seconds of that type's calls.
-pub spec fn are_loads_of(loads: [Load], types: [CallType], hour_start: Int) -> Bool {
-  loads.size == types.size and every i in 0..types.size {
-    loads[i].width == types[i].stream.width
-      and loads[i].seconds == types[i].stream.calls.sum(call => overlap(call, hour_start))
-  }
-}
-
-// Whether the odds for each type's own width are within its own target.
-pub spec fn serves_all(types: [CallType], loads: [Load], capacity: Int) -> Bool {
-  every call_type in types {
-    is_within(loads, capacity, call_type.stream.width, call_type.target)
-  }
-}
-
 // Given a trunk's size, each smallest link has an order for the fewest such trunks that will do.
 pub spec fn has_orders(plan: Plan, types: [CallType], trunk_size: TrunkSize?) -> Bool {
   size = trunk_size else return plan.hour_order is none and plan.period_order is none
   for_hour = plan.hour_order else return false
   for_hour.trunk_size == size
-    and serves_all(types, plan.smallest.loads, for_hour.trunks * size)
-    and (every fewer in 0..for_hour.trunks {
-      not serves_all(types, plan.smallest.loads, fewer * size)
-    })
+    and is_order_for(for_hour, [plan.busiest_hour], targets_of(types))
     and if plan.every_hour is some(whole) {
       plan.period_order is some(for_period)
         and for_period.trunk_size == size
@@ -73,16 +55,17 @@ pub spec fn is_plan_for(
   capacity: Size?,
   trunk_size: TrunkSize?,
 ) -> Bool {
-  loads = plan.smallest.loads
-  is_busiest_hour(streams_of(types), plan.hour_start)
-    and are_loads_of(loads, types, plan.hour_start)
-    and serves_all(types, loads, plan.smallest.capacity)
-    and (every smaller in 0..plan.smallest.capacity { not serves_all(types, loads, smaller) })
+  (streams, targets, loads) = (streams_of(types), targets_of(types), plan.busiest_hour.loads)
+  is_busiest_hour(streams, plan.busiest_hour.start)
+    and has_own_loads(plan.busiest_hour, streams)
+    and plan.smallest.loads == loads
+    and is_enough(loads, targets, plan.smallest.capacity)
+    and (every smaller in 0..plan.smallest.capacity { not is_enough(loads, targets, smaller) })
     and has_orders(plan, types, trunk_size)
     and (if plan.every_hour is some(whole) {
-      are_hours_of(whole.hours, streams_of(types), plan.hour_start)
+      are_hours_of(whole.hours, streams, plan.busiest_hour.start)
         and whole.hours.size <= 40_000
-        and is_period_for(whole, targets_of(types), capacity)
+        and is_period_for(whole, targets, capacity)
     })
     and if plan.asked is some(asked) {
       asked.loads == loads and capacity == asked.capacity
@@ -94,18 +77,19 @@ pub spec fn is_plan_for(
 // Asking about more hours never gets anyone a link that fails the busiest one.
 pub proof fn every_hour_serves_the_busiest(
   types: [CallType],
-  loads: [Load],
-  busiest: Time,
-  whole: Period,
+  busiest_hour: Hour,
+  hours: [Hour],
+  capacity: Int,
 ) {
-  require are_loads_of(loads, types, busiest), are_hours_of(whole.hours, streams_of(types), busiest)
-  require period.serves_every_hour(whole.hours, targets_of(types), whole.smallest.capacity)
-  claim serves_all(types, loads, whole.smallest.capacity)
+  require has_own_loads(busiest_hour, streams_of(types))
+  require are_hours_of(hours, streams_of(types), busiest_hour.start)
+  require period.serves_every_hour(hours, targets_of(types), capacity)
+  claim is_enough(busiest_hour.loads, targets_of(types), capacity)
 
-  prove judged_hours.is_judged(streams_of(types), busiest, busiest)
+  prove judged_hours.is_judged(streams_of(types), busiest_hour.start, busiest_hour.start)
 
-  if whole.hours.first_where(hour => hour.start == busiest) is some(found) {
-    prove found.loads == loads
+  if hours.first_where(hour => hour.start == busiest_hour.start) is some(found) {
+    prove found.loads == busiest_hour.loads
   }
 }
 
@@ -126,14 +110,9 @@ pub proof fn no_order_falls_short(
         and for_period.trunks >= for_hour.trunks
     }
 
-  if plan.every_hour is some(whole) {
-    prove judged_hours.is_judged(streams_of(types), plan.hour_start, plan.hour_start)
-    if whole.hours.first_where(hour => hour.start == plan.hour_start) is some(found) {
-      prove found.loads == plan.smallest.loads
-      if plan.period_order is some(for_period) {
-        prove serves_all(types, plan.smallest.loads, for_period.trunks * trunk_size)
-      }
-    }
+  if plan.every_hour is some(whole) and plan.period_order is some(for_period) {
+    channels = for_period.trunks * trunk_size
+    every_hour_serves_the_busiest(types, plan.busiest_hour, whole.hours, channels)
   }
 }
 
@@ -180,11 +159,13 @@ pub fn make(
     }
   }
 
-  busiest = [Hour { start: hour_start, loads }]
+  busiest_hour = Hour { start: hour_start, loads }
   whole = hours.map(judged => period.make(judged, targets, smallest, capacity))
   Plan {
-    hour_start,
-    hour_order: trunk_size.map(size => order.make(busiest, targets, smallest.capacity, size)),
+    busiest_hour,
+    hour_order: trunk_size.map(
+      size => order.make([copy busiest_hour], targets, smallest.capacity, size)
+    ),
     period_order: if whole is some(sized) and trunk_size is some(size) {
       order.make(sized.hours, targets, sized.smallest.capacity, size)
     } else {

@@ -6,9 +6,9 @@ import ./judged_hours { Hour }
 import ./link { Link, total_weight, weight_short_of }
 import ./order { Order, TrunkSize }
 import ./period { Period, is_period_for, serves_every_hour }
-import ./plan { Plan, is_plan_for, serves_all, targets_of }
+import ./plan { Plan, is_plan_for, targets_of }
 import ./records { CallType }
-import ./sizing { is_within }
+import ./sizing { is_enough, is_within }
 import ./survey { Outcome, Survey }
 import ./traffic { Load, Time, hour }
 
@@ -33,7 +33,7 @@ pub spec fn is_report_of(
   sized: Plan,
   with_fractions: Bool,
 ) -> Bool {
-  shows_hour(report.busiest_hour, types, sized)
+  shows_hour(report.busiest_hour, types, sized.busiest_hour)
     and shows_recommendation(
       report.smallest, types, sized.smallest, sized.hour_order, with_fractions,
     )
@@ -65,6 +65,13 @@ pub proof fn advice_is_consistent(
   claim every i in 0..types.size { report.smallest.rows[i + 1][3] == "met" }
   claim if capacity is some(asked) and asked < sized.smallest.capacity {
     report.asked is some(section) and any i in 0..types.size { section.rows[i + 1][3] == "missed" }
+  }
+
+  // The heading on the link that was asked about goes by `is_enough`, so its verdicts agree with
+  // it.
+  claim if sized.asked is some(asked) and report.asked is some(section) {
+    is_enough(asked.loads, targets_of(types), asked.capacity)
+      == every i in 0..types.size { section.rows[i + 1][3] == "met" }
   }
 }
 
@@ -105,7 +112,11 @@ pub proof fn warns_when_rounding_up_misses(
   claim sized.hour_order is some(ordered)
     and report.smallest.footer == order_text(
       ordered,
-      not serves_all(types, sized.smallest.loads, rounded_up(sized.smallest.capacity, ordered)),
+      not is_enough(
+        sized.busiest_hour.loads,
+        targets_of(types),
+        rounded_up(sized.smallest.capacity, ordered),
+      ),
     )
 
   claim if sized.every_hour is some(whole) {
@@ -124,7 +135,8 @@ pub proof fn warns_when_rounding_up_misses(
   if sized.hour_order is some(ordered) {
     least = sized.smallest.capacity.ceil_div(trunk_size)
     prove 0 <= least <= ordered.trunks
-    prove serves_all(types, sized.smallest.loads, least * trunk_size) == (ordered.trunks == least)
+    prove is_enough(sized.busiest_hour.loads, targets_of(types), least * trunk_size)
+      == (ordered.trunks == least)
   }
 
   if sized.every_hour is some(whole) and sized.period_order is some(ordered) {
@@ -138,8 +150,6 @@ pub proof fn warns_when_rounding_up_misses(
 
 // Orders change nothing in a report but the lines under the smallest links' tables.
 pub proof fn orders_only_add_lines(types: [CallType], sized: Plan, with_fractions: Bool) {
-  require has_widths_of(sized.smallest, types)
-  require if sized.asked is some(asked) { has_widths_of(asked, types) }
   claim if make(types, sized, with_fractions) returns ordered
       and make(
         types,
@@ -151,12 +161,10 @@ pub proof fn orders_only_add_lines(types: [CallType], sized: Plan, with_fraction
 }
 
 pub fn make(types: [CallType], sized: Plan, with_fractions: Bool) -> Report {
-  proved require has_widths_of(sized.smallest, types)
-  proved require if sized.asked is some(asked) { has_widths_of(asked, types) }
   claim is_report_of(result, types, sized, with_fractions)
 
   Report {
-    busiest_hour: busiest_hour(types, sized),
+    busiest_hour: hour_section(types, sized.busiest_hour),
     asked: sized.asked.map(
       asked => judgment(types, asked, sized.smallest.capacity, with_fractions)
     ),
@@ -191,13 +199,12 @@ fn Section.text(self, alignments: [unicode.Align]) -> Text {
   @heading + unicode.format_table(@rows, alignments) + @footer
 }
 
-fn busiest_hour(types: [CallType], sized: Plan) -> Section {
-  proved require has_widths_of(sized.smallest, types)
-  claim shows_hour(result, types, sized)
+fn hour_section(types: [CallType], busiest_hour: Hour) -> Section {
+  claim shows_hour(result, types, busiest_hour)
 
   Section {
-    heading: "The busiest hour starts at {timestamp(sized.hour_start)}.\n",
-    rows: load_table(types, sized.smallest.loads),
+    heading: "The busiest hour starts at {timestamp(busiest_hour.start)}.\n",
+    rows: load_table(types, busiest_hour.loads),
   }
 }
 
@@ -224,15 +231,14 @@ fn load_row(name: Str, load: Load) -> List<Text> {
 }
 
 fn judgment(types: [CallType], asked: Link, smallest: Size, with_fractions: Bool) -> Section {
-  proved require has_widths_of(asked, types)
   claim shows_judgment(result, types, asked, smallest, with_fractions)
 
-  is_enough = sizing.meets_all(asked, types.map(call_type => call_type.target))
-  verdict = if is_enough { "meets" } else { "doesn't meet" }
+  is_met = sizing.meets_all(asked, types.map(call_type => call_type.target))
+  verdict = if is_met { "meets" } else { "doesn't meet" }
   Section {
     heading: "A link of {channels(asked.capacity)} {verdict} every target.\n",
     rows: odds_table(types, asked, with_fractions),
-    footer: if not is_enough and asked.capacity > smallest { smaller_link_does } else { "" },
+    footer: if not is_met and asked.capacity > smallest { smaller_link_does } else { "" },
   }
 }
 
@@ -316,8 +322,8 @@ fn period_judgment(
 ) -> Section {
   claim shows_period_judgment(result, types, whole, asked, with_fractions)
 
-  is_enough = asked.hours_missed == 0
-  verdict = if is_enough {
+  is_met = asked.hours_missed == 0
+  verdict = if is_met {
     "meets every target in all"
   } else {
     "misses a target in {asked.hours_missed.with_commas()} of"
@@ -326,7 +332,7 @@ fn period_judgment(
   Section {
     heading: "A link of {channels(asked.capacity)} {verdict} {whole.hours.size.with_commas()} hours.\n",
     rows: outcome_table(types, whole.hours, asked, with_fractions),
-    footer: if not is_enough and asked.capacity > whole.smallest.capacity {
+    footer: if not is_met and asked.capacity > whole.smallest.capacity {
       "A smaller link meets every target in every hour.\n"
     } else {
       ""

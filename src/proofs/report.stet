@@ -1,15 +1,10 @@
 // What each heading and cell of a report has to say, in terms of the recurrence's exact weights.
 part of report
 
-pub spec fn has_widths_of(shown: Link, types: [CallType]) -> Bool {
-  shown.loads.size == types.size
-    and every i in 0..types.size { shown.loads[i].width == types[i].stream.width }
-}
-
-spec fn shows_hour(section: Section, types: [CallType], sized: Plan) -> Bool {
-  start = time.timestamp_text(sized.hour_start, "", 0)
+spec fn shows_hour(section: Section, types: [CallType], busiest_hour: Hour) -> Bool {
+  start = time.timestamp_text(busiest_hour.start, "", 0)
   section.heading == "The busiest hour starts at " + start + ".\n"
-    and shows_loads(section.rows, types, sized.smallest.loads)
+    and shows_loads(section.rows, types, busiest_hour.loads)
     and section.footer == ""
 }
 
@@ -38,7 +33,7 @@ spec fn shows_judgment(
 ) -> Bool {
   subject = "A link of " + in_channels(asked.capacity)
   shows_odds(section.rows, types, asked, with_fractions)
-    and if serves_all(types, asked.loads, asked.capacity) {
+    and if is_enough(asked.loads, targets_of(types), asked.capacity) {
       section.heading == subject + " meets every target.\n" and section.footer == ""
     } else {
       section.heading == subject + " doesn't meet every target.\n"
