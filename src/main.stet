@@ -82,7 +82,7 @@ fn run(options: Options) -> Report {
     any read_records(given) returned types {
       given == options and any sized: Plan {
         is_plan_for(sized, types, options.capacity, options.trunk)
-          and (sized.every_hour is not none) == options.every_hour
+          and (sized.period is not none) == options.every_hour
           and is_report_of(result, types, sized, options.exact)
       }
     }

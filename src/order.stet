@@ -4,9 +4,8 @@ import ./estimate
 import ./headroom
 import ./judged_hours { Hour }
 import ./link { Link }
-import ./period { no_smaller_link_serves, serves_every_hour }
 import ./sizing { Target, is_enough }
-import ./survey { batch_size }
+import ./survey { batch_size, no_smaller_link_serves, serves_every_hour }
 import ./traffic { Load }
 
 // How many channels a trunk has.
@@ -16,9 +15,17 @@ pub data Order { trunks: Size, trunk_size: TrunkSize }
 
 pub fn Order.channels(self) -> Int { @trunks * @trunk_size }
 
-// These trunks serve every hour, and no fewer do.
-pub spec fn is_order_for(order: Order, hours: [Hour], targets: [Target]) -> Bool {
-  serves_every_hour(hours, targets, order.trunks * order.trunk_size)
+// There's an order exactly when a trunk's size is given. Its trunks serve every hour, and no fewer
+// do.
+pub spec fn is_order_for(
+  ordered: Order?,
+  hours: [Hour],
+  targets: [Target],
+  trunk_size: TrunkSize?,
+) -> Bool {
+  order = ordered else return trunk_size is none
+  trunk_size == order.trunk_size
+    and serves_every_hour(hours, targets, order.trunks * order.trunk_size)
     and no_fewer_serve(order, hours, targets)
 }
 
@@ -28,11 +35,17 @@ pub spec fn no_fewer_serve(order: Order, hours: [Hour], targets: [Target]) -> Bo
   }
 }
 
+pub proof fn is_the_fewest(order: Order, trunks: Size, hours: [Hour], targets: [Target]) {
+  require no_fewer_serve(order, hours, targets)
+  require serves_every_hour(hours, targets, trunks * order.trunk_size)
+  claim order.trunks <= trunks
+}
+
 // `smallest` is the capacity of the smallest link that serves all these hours.
 pub fn make(hours: [Hour], targets: [Target], smallest: Size, trunk_size: TrunkSize) -> Order {
   proved require serves_every_hour(hours, targets, smallest)
   proved require no_smaller_link_serves(hours, targets, smallest)
-  claim result.trunk_size == trunk_size and is_order_for(result, hours, targets)
+  claim is_order_for(result, hours, targets, trunk_size)
 
   var order = Order { trunks: smallest.ceil_div(trunk_size), trunk_size }
   if order.channels() == smallest { return order }

@@ -3,7 +3,7 @@ import ./period
 import ./samples { percent }
 
 fn trunks_for(hours: [Hour], targets: [Target], trunk_size: TrunkSize) -> Int {
-  whole = period.make(hours, targets, sizing.smallest_link(hours[0].loads, targets), none)
+  whole = period.make(hours, targets, sizing.smallest_link(hours[0].loads, targets), none, none)
   make(hours, targets, whole.smallest.capacity, trunk_size).trunks
 }
 

@@ -1,23 +1,23 @@
-// Sizes the link for every judged hour at once, and judges the one that the user asked about.
+// Sizes the link and the order for every judged hour at once, and judges the link that the user
+// asked about.
 import ./judged_hours { Hour }
 import ./link { Link }
-import ./sizing { Target, is_enough, meets_all }
-import ./survey { Survey, is_survey_of }
+import ./order { Order, TrunkSize, is_order_for }
+import ./sizing { Target, meets_all }
+import ./survey { Survey, is_survey_of, no_smaller_link_serves, serves_every_hour }
 
-pub data Period { hours: List<Hour>, smallest: Survey, asked: Survey? }
+pub data Period { hours: List<Hour>, smallest: Survey, asked: Survey?, order: Order? }
 
-pub spec fn serves_every_hour(hours: [Hour], targets: [Target], capacity: Int) -> Bool {
-  every hour in hours { is_enough(hour.loads, targets, capacity) }
-}
-
-pub spec fn no_smaller_link_serves(hours: [Hour], targets: [Target], capacity: Int) -> Bool {
-  every smaller in 0..capacity { not serves_every_hour(hours, targets, smaller) }
-}
-
-pub spec fn is_period_for(period: Period, targets: [Target], capacity: Size?) -> Bool {
+pub spec fn is_period_for(
+  period: Period,
+  targets: [Target],
+  capacity: Size?,
+  trunk_size: TrunkSize?,
+) -> Bool {
   serves_every_hour(period.hours, targets, period.smallest.capacity)
     and no_smaller_link_serves(period.hours, targets, period.smallest.capacity)
     and is_survey_of(period.smallest, period.hours, targets)
+    and is_order_for(period.order, period.hours, targets, trunk_size)
     and if period.asked is some(asked) {
       capacity == asked.capacity and is_survey_of(asked, period.hours, targets)
     } else {
@@ -33,14 +33,22 @@ spec fn are_links_of(links: [Link], hours: [Hour], capacity: Int) -> Bool {
 }
 
 // `busiest` is the smallest link for the busiest of the hours.
-pub fn make(hours: [Hour], targets: [Target], busiest: Link, capacity: Size?) -> Period {
+pub fn make(
+  hours: [Hour],
+  targets: [Target],
+  busiest: Link,
+  capacity: Size?,
+  trunk_size: TrunkSize?,
+) -> Period {
   proved require every hour in hours { hour.loads.size == targets.size }
   proved require any hour in hours { hour.loads == busiest.loads }
   proved require no_smaller_link_serves(hours, targets, busiest.capacity)
-  claim result.hours == hours and is_period_for(result, targets, capacity)
+  claim result.hours == hours and is_period_for(result, targets, capacity, trunk_size)
 
   asked = capacity.map(size => survey.make(hours, targets, size))
-  Period { hours, smallest: smallest_link(hours, targets, busiest, asked), asked }
+  smallest = smallest_link(hours, targets, busiest, asked)
+  ordered = trunk_size.map(size => order.make(hours, targets, smallest.capacity, size))
+  Period { hours, smallest, asked, order: ordered }
 }
 
 // One more channel can break an hour that was served, so the largest of the hours' own smallest

@@ -2,7 +2,7 @@ import ./model
 import ./samples { percent }
 
 fn sized(hours: [Hour], targets: [Target]) -> Survey {
-  make(hours, targets, sizing.smallest_link(hours[0].loads, targets), none).smallest
+  make(hours, targets, sizing.smallest_link(hours[0].loads, targets), none, none).smallest
 }
 
 // Twelve channels let in a second video call, which leaves none for voice.

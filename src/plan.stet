@@ -7,17 +7,11 @@ import ./order { Order, TrunkSize, is_order_for }
 import ./period { Period, is_period_for }
 import ./records { CallType }
 import ./sizing { Target, is_enough }
+import ./survey { serves_every_hour }
 import ./traffic { Stream }
 
 // Each link has one load for each call type, in the same order.
-pub data Plan {
-  busiest_hour: Hour,
-  smallest: Link,
-  asked: Link?,
-  hour_order: Order?,
-  every_hour: Period?,
-  period_order: Order?,
-}
+pub data Plan { busiest_hour: Hour, smallest: Link, asked: Link?, order: Order?, period: Period? }
 
 pub spec fn streams_of(types: [CallType]) -> [Stream] { types.map(call_type => call_type.stream) }
 
@@ -34,21 +28,6 @@ pub spec fn is_busiest_hour(streams: [Stream], hour_start: Int) -> Bool {
     }
 }
 
-// Given a trunk's size, each smallest link has an order for the fewest such trunks that will do.
-pub spec fn has_orders(plan: Plan, types: [CallType], trunk_size: TrunkSize?) -> Bool {
-  size = trunk_size else return plan.hour_order is none and plan.period_order is none
-  for_hour = plan.hour_order else return false
-  for_hour.trunk_size == size
-    and is_order_for(for_hour, [plan.busiest_hour], targets_of(types))
-    and if plan.every_hour is some(whole) {
-      plan.period_order is some(for_period)
-        and for_period.trunk_size == size
-        and is_order_for(for_period, whole.hours, targets_of(types))
-    } else {
-      plan.period_order is none
-    }
-}
-
 pub spec fn is_plan_for(
   plan: Plan,
   types: [CallType],
@@ -61,11 +40,11 @@ pub spec fn is_plan_for(
     and plan.smallest.loads == loads
     and is_enough(loads, targets, plan.smallest.capacity)
     and (every smaller in 0..plan.smallest.capacity { not is_enough(loads, targets, smaller) })
-    and has_orders(plan, types, trunk_size)
-    and (if plan.every_hour is some(whole) {
+    and is_order_for(plan.order, [plan.busiest_hour], targets, trunk_size)
+    and (if plan.period is some(whole) {
       are_hours_of(whole.hours, streams, plan.busiest_hour.start)
         and whole.hours.size <= 40_000
-        and is_period_for(whole, targets, capacity)
+        and is_period_for(whole, targets, capacity, trunk_size)
     })
     and if plan.asked is some(asked) {
       asked.loads == loads and capacity == asked.capacity
@@ -83,7 +62,7 @@ pub proof fn every_hour_serves_the_busiest(
 ) {
   require has_own_loads(busiest_hour, streams_of(types))
   require are_hours_of(hours, streams_of(types), busiest_hour.start)
-  require period.serves_every_hour(hours, targets_of(types), capacity)
+  require serves_every_hour(hours, targets_of(types), capacity)
   claim is_enough(busiest_hour.loads, targets_of(types), capacity)
 
   prove judged_hours.is_judged(streams_of(types), busiest_hour.start, busiest_hour.start)
@@ -102,17 +81,20 @@ pub proof fn no_order_falls_short(
   trunk_size: TrunkSize,
 ) {
   require is_plan_for(plan, types, capacity, trunk_size)
-  claim plan.hour_order is some(for_hour)
+  claim plan.order is some(for_hour)
     and for_hour.trunks * trunk_size >= plan.smallest.capacity
-    and if plan.every_hour is some(whole) {
-      plan.period_order is some(for_period)
+    and if plan.period is some(whole) {
+      whole.order is some(for_period)
         and for_period.trunks * trunk_size >= whole.smallest.capacity
         and for_period.trunks >= for_hour.trunks
     }
 
-  if plan.every_hour is some(whole) and plan.period_order is some(for_period) {
+  if plan.period is some(whole) and whole.order is some(for_period) {
     channels = for_period.trunks * trunk_size
     every_hour_serves_the_busiest(types, plan.busiest_hour, whole.hours, channels)
+    if plan.order is some(for_hour) {
+      order.is_the_fewest(for_hour, for_period.trunks, [plan.busiest_hour], targets_of(types))
+    }
   }
 }
 
@@ -125,7 +107,7 @@ pub fn make(
   trunk_size: TrunkSize? = none,
 ) -> Plan? {
   claim if succeeds and result is some(plan) {
-    is_plan_for(plan, types, capacity, trunk_size) and (plan.every_hour is not none) == every_hour
+    is_plan_for(plan, types, capacity, trunk_size) and (plan.period is not none) == every_hour
   }
 
   claim if succeeds and result is none {
@@ -160,21 +142,19 @@ pub fn make(
   }
 
   busiest_hour = Hour { start: hour_start, loads }
-  whole = hours.map(judged => period.make(judged, targets, smallest, capacity))
   Plan {
     busiest_hour,
-    hour_order: trunk_size.map(
+    period: hours.map(judged => period.make(judged, targets, smallest, capacity, trunk_size)),
+    order: trunk_size.map(
       size => order.make([copy busiest_hour], targets, smallest.capacity, size)
     ),
-    period_order: if whole is some(sized) and trunk_size is some(size) {
-      order.make(sized.hours, targets, sized.smallest.capacity, size)
-    } else {
-      none
-    },
-    every_hour: whole,
     smallest,
     asked: capacity.map(size => Link(loads, size)),
   }
+}
+
+pub spec fn without_orders(plan: Plan) -> Plan {
+  Plan { ..plan, order: none, period: plan.period.map(whole => Period { ..whole, order: none }) }
 }
 
 // A trunk's size changes nothing in a plan but its orders.
@@ -186,6 +166,6 @@ pub proof fn trunks_only_add_orders(
 ) {
   claim if make(types, capacity, every_hour, trunk_size) returns some(sized)
       and make(types, capacity, every_hour) returns some(usual) {
-    identical(usual, Plan { ..sized, hour_order: none, period_order: none })
+    identical(usual, without_orders(sized))
   }
 }

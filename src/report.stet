@@ -4,12 +4,12 @@ import unicode
 import ./fraction { Fraction, as_percent, four_places, spells_fraction }
 import ./judged_hours { Hour }
 import ./link { Link, total_weight, weight_short_of }
-import ./order { Order, TrunkSize }
-import ./period { Period, is_period_for, serves_every_hour }
-import ./plan { Plan, is_plan_for, targets_of }
+import ./order { Order, TrunkSize, is_order_for }
+import ./period { Period, is_period_for }
+import ./plan { Plan, is_plan_for, targets_of, without_orders }
 import ./records { CallType }
-import ./sizing { is_enough, is_within }
-import ./survey { Outcome, Survey }
+import ./sizing { Target, is_enough, is_within }
+import ./survey { Outcome, Survey, no_smaller_link_serves, serves_every_hour }
 import ./traffic { Load, Time, hour }
 
 part proofs/report, proofs/period_report
@@ -34,12 +34,9 @@ pub spec fn is_report_of(
   with_fractions: Bool,
 ) -> Bool {
   shows_hour(report.busiest_hour, types, sized.busiest_hour)
-    and shows_recommendation(
-      report.smallest, types, sized.smallest, sized.hour_order, with_fractions,
-    )
-    and (if sized.every_hour is some(whole) {
-      report.every_hour is some(added)
-        and shows_period(added, types, whole, sized.period_order, with_fractions)
+    and shows_recommendation(report.smallest, types, sized.smallest, sized.order, with_fractions)
+    and (if sized.period is some(whole) {
+      report.every_hour is some(added) and shows_period(added, types, whole, with_fractions)
     } else {
       report.every_hour is none
     })
@@ -81,12 +78,12 @@ pub proof fn advice_for_every_hour_is_consistent(
   added: PeriodReport,
   types: [CallType],
   whole: Period,
-  ordered: Order?,
   capacity: Size?,
+  trunk_size: TrunkSize?,
   with_fractions: Bool,
 ) {
-  require is_period_for(whole, targets_of(types), capacity)
-  require shows_period(added, types, whole, ordered, with_fractions)
+  require is_period_for(whole, targets_of(types), capacity, trunk_size)
+  require shows_period(added, types, whole, with_fractions)
   claim every i in 0..types.size { added.smallest.rows[i + 1][3] == "met" }
   claim (added.first_miss is none) == (whole.smallest.capacity == 0)
   claim if capacity is some(asked) and asked < whole.smallest.capacity {
@@ -109,53 +106,39 @@ pub proof fn warns_when_rounding_up_misses(
 ) {
   require is_plan_for(sized, types, capacity, trunk_size)
   require is_report_of(report, types, sized, with_fractions)
-  claim sized.hour_order is some(ordered)
-    and report.smallest.footer == order_text(
-      ordered,
-      not is_enough(
-        sized.busiest_hour.loads,
-        targets_of(types),
-        rounded_up(sized.smallest.capacity, ordered),
-      ),
-    )
+  claim has_fair_warning(
+    report.smallest,
+    sized.order,
+    sized.smallest.capacity,
+    [sized.busiest_hour],
+    targets_of(types),
+  )
 
-  claim if sized.every_hour is some(whole) {
-    sized.period_order is some(ordered)
-      and report.every_hour is some(added)
-      and added.smallest.footer == order_text(
-        ordered,
-        not serves_every_hour(
-          whole.hours,
-          targets_of(types),
-          rounded_up(whole.smallest.capacity, ordered),
-        ),
+  claim if sized.period is some(whole) {
+    report.every_hour is some(added)
+      and has_fair_warning(
+        added.smallest,
+        whole.order,
+        whole.smallest.capacity,
+        whole.hours,
+        targets_of(types),
       )
   }
 
-  if sized.hour_order is some(ordered) {
-    least = sized.smallest.capacity.ceil_div(trunk_size)
-    prove 0 <= least <= ordered.trunks
-    prove is_enough(sized.busiest_hour.loads, targets_of(types), least * trunk_size)
-      == (ordered.trunks == least)
+  targets = targets_of(types)
+  if sized.order is some(ordered) {
+    only_a_miss_adds_trunks(ordered, sized.smallest.capacity, [sized.busiest_hour], targets)
   }
 
-  if sized.every_hour is some(whole) and sized.period_order is some(ordered) {
-    least = whole.smallest.capacity.ceil_div(trunk_size)
-    prove 0 <= least <= ordered.trunks
-    prove rounded_up(whole.smallest.capacity, ordered) == least * trunk_size
-    prove serves_every_hour(whole.hours, targets_of(types), least * ordered.trunk_size)
-      == (ordered.trunks == least)
+  if sized.period is some(whole) and whole.order is some(ordered) {
+    only_a_miss_adds_trunks(ordered, whole.smallest.capacity, whole.hours, targets)
   }
 }
 
 // Orders change nothing in a report but the lines under the smallest links' tables.
 pub proof fn orders_only_add_lines(types: [CallType], sized: Plan, with_fractions: Bool) {
   claim if make(types, sized, with_fractions) returns ordered
-      and make(
-        types,
-        Plan { ..sized, hour_order: none, period_order: none },
-        with_fractions,
-      ) returns usual {
+      and make(types, without_orders(sized), with_fractions) returns usual {
     differ_only_in_orders(ordered, usual)
   }
 }
@@ -168,10 +151,8 @@ pub fn make(types: [CallType], sized: Plan, with_fractions: Bool) -> Report {
     asked: sized.asked.map(
       asked => judgment(types, asked, sized.smallest.capacity, with_fractions)
     ),
-    smallest: recommendation(types, sized.smallest, sized.hour_order, with_fractions),
-    every_hour: sized.every_hour.map(
-      whole => period_report(types, whole, sized.period_order, with_fractions)
-    ),
+    smallest: recommendation(types, sized.smallest, sized.order, with_fractions),
+    every_hour: sized.period.map(whole => period_report(types, whole, with_fractions)),
   }
 }
 
@@ -299,17 +280,12 @@ fn odds_row(call_type: CallType, shown: Link, with_fractions: Bool) -> List<Text
   row
 }
 
-fn period_report(
-  types: [CallType],
-  whole: Period,
-  ordered: Order?,
-  with_fractions: Bool,
-) -> PeriodReport {
-  claim shows_period(result, types, whole, ordered, with_fractions)
+fn period_report(types: [CallType], whole: Period, with_fractions: Bool) -> PeriodReport {
+  claim shows_period(result, types, whole, with_fractions)
 
   PeriodReport {
     asked: whole.asked.map(asked => period_judgment(types, whole, asked, with_fractions)),
-    smallest: period_recommendation(types, whole, ordered, with_fractions),
+    smallest: period_recommendation(types, whole, with_fractions),
     first_miss: whole.smallest.first_miss_below.map(at => missed_hour(types, whole.hours[at])),
   }
 }
@@ -340,19 +316,14 @@ fn period_judgment(
   }
 }
 
-fn period_recommendation(
-  types: [CallType],
-  whole: Period,
-  ordered: Order?,
-  with_fractions: Bool,
-) -> Section {
-  claim shows_period_recommendation(result, types, whole, ordered, with_fractions)
+fn period_recommendation(types: [CallType], whole: Period, with_fractions: Bool) -> Section {
+  claim shows_period_recommendation(result, types, whole, with_fractions)
 
   (count, size) = (whole.hours.size.with_commas(), channels(whole.smallest.capacity))
   Section {
     heading: "The smallest link that meets every target in all {count} hours has {size}.\n",
     rows: outcome_table(types, whole.hours, whole.smallest, with_fractions),
-    footer: order_lines(ordered, whole.smallest.capacity),
+    footer: order_lines(whole.order, whole.smallest.capacity),
   }
 }
 

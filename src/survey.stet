@@ -27,6 +27,14 @@ pub data Survey {
 // Each type's odds in one hour, and whether a link with one channel fewer misses a target in it.
 data Weighed { odds: List<Fraction>, misses_below: Bool }
 
+pub spec fn serves_every_hour(hours: [Hour], targets: [Target], capacity: Int) -> Bool {
+  every hour in hours { is_enough(hour.loads, targets, capacity) }
+}
+
+pub spec fn no_smaller_link_serves(hours: [Hour], targets: [Target], capacity: Int) -> Bool {
+  every smaller in 0..capacity { not serves_every_hour(hours, targets, smaller) }
+}
+
 // Whether these are the odds of the type with this index.
 pub spec fn are_odds_of(odds: Fraction, loads: [Load], capacity: Int, index: Int) -> Bool {
   0 <= index < loads.size

@@ -5,10 +5,9 @@ spec fn shows_period(
   added: PeriodReport,
   types: [CallType],
   whole: Period,
-  ordered: Order?,
   with_fractions: Bool,
 ) -> Bool {
-  shows_period_recommendation(added.smallest, types, whole, ordered, with_fractions)
+  shows_period_recommendation(added.smallest, types, whole, with_fractions)
     and (if whole.asked is some(asked) {
       added.asked is some(section)
         and shows_period_judgment(section, types, whole, asked, with_fractions)
@@ -56,14 +55,13 @@ spec fn shows_period_recommendation(
   section: Section,
   types: [CallType],
   whole: Period,
-  ordered: Order?,
   with_fractions: Bool,
 ) -> Bool {
   (count, size) = (decimal_with_commas(whole.hours.size), in_channels(whole.smallest.capacity))
   section.heading
       == "The smallest link that meets every target in all " + count + " hours has " + size + ".\n"
     and shows_outcomes(section.rows, types, whole.hours, whole.smallest, with_fractions)
-    and shows_order(section.footer, ordered, whole.smallest.capacity)
+    and shows_order(section.footer, whole.order, whole.smallest.capacity)
 }
 
 spec fn shows_missed_hour(section: Section, types: [CallType], missed: Hour) -> Bool {

@@ -79,6 +79,30 @@ spec fn rounded_up(capacity: Int, ordered: Order) -> Int {
   capacity.ceil_div(ordered.trunk_size) * ordered.trunk_size
 }
 
+// The section ends with its order, which has the warning exactly when rounding up would miss.
+spec fn has_fair_warning(
+  section: Section,
+  ordered: Order?,
+  smallest: Int,
+  hours: [Hour],
+  targets: [Target],
+) -> Bool {
+  shown = ordered else return false
+  would_miss = not serves_every_hour(hours, targets, rounded_up(smallest, shown))
+  section.footer == order_text(shown, would_miss)
+}
+
+proof fn only_a_miss_adds_trunks(ordered: Order, smallest: Size, hours: [Hour], targets: [Target]) {
+  require is_order_for(ordered, hours, targets, ordered.trunk_size)
+  require no_smaller_link_serves(hours, targets, smallest)
+  claim (ordered.trunks > smallest.ceil_div(ordered.trunk_size))
+    == not serves_every_hour(hours, targets, rounded_up(smallest, ordered))
+
+  least = smallest.ceil_div(ordered.trunk_size)
+  prove 0 <= least <= ordered.trunks
+  prove serves_every_hour(hours, targets, least * ordered.trunk_size) == (ordered.trunks == least)
+}
+
 spec fn differ_only_in_orders(ordered: Report, usual: Report) -> Bool {
   ordered.busiest_hour == usual.busiest_hour
     and ordered.asked == usual.asked
