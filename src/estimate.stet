@@ -5,10 +5,8 @@
 // that's further from its target than the bound is on the same side as the exact odds.
 import big { Integer }
 import ./fraction { Fraction }
-import ./link {
-  Levels, inflow, rounded_inflow, rounded_total, rounded_weight, total_weight, weight,
-  weight_short_of,
-}
+import ./link { inflow, total_weight, weight, weight_short_of }
+import ./rounded_levels { divide_levels, rounded_inflow, rounded_total, rounded_weight }
 import ./sizing { Target, is_enough, is_within }
 import ./traffic { Load }
 
@@ -65,7 +63,7 @@ fn odds_within(loads: [Load], capacity: Size, parts: Integer) -> List<Fraction> 
   }
 
   idle = parts.mul_int(capacity + 1)
-  levels = link.divide_levels(loads, capacity, idle)
+  levels = divide_levels(loads, capacity, idle)
   var estimates = List<Fraction>()
   for done, load in loads {
     invariant estimates.size == done

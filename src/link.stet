@@ -1,11 +1,16 @@
-// The Kaufman-Roberts recurrence, which weighs each number of busy channels j:
+// A link's exact odds. The Kaufman-Roberts recurrence weighs each number of busy channels j:
 //
 //     j * q(j) = the sum, over the call types, of erlangs * width * q(j - width)
 //
-// Only the weights' ratios matter. So where the recurrence would divide a new weight by 3600 * j,
-// the older ones are multiplied by that instead, and they all stay whole numbers.
+// Only the weights' ratios matter, so the idle level weighs 3600^capacity * capacity!, which makes
+// them all whole numbers. There are two ways to reach those same weights, and both are exact:
+//
+// - Growing adds a channel at a time. Where the recurrence would divide the new weight by 3600 * j,
+//   it multiplies the older ones by that instead.
+// - Dividing starts from the idle level's final weight, so that no division leaves a remainder.
 import big { Integer }
 import ./fraction { Fraction }
+import ./rounded_levels { Levels, divide_levels, rounded_inflow, rounded_total, rounded_weight }
 import ./traffic { Load, hour }
 
 part proofs/link
@@ -73,8 +78,8 @@ pub type Link {
 pub fn Link.new(loads: [Load], capacity: Size) -> Link {
   claim result.loads == loads and result.capacity == capacity
 
-  // Each step of growing scales a weight for every channel of the widest call. By measurement,
-  // dividing is quicker once there are about 16 of those, plus one for each type.
+  // Each step of growing scales a weight for every channel of the widest call. By measurement on
+  // large links, dividing is quicker once there are about 16 of those, plus one for each type.
   if loads.any(load => load.width > 16 + loads.size) {
     Link.by_division(loads, capacity)
   } else {
@@ -91,8 +96,10 @@ fn Link.by_growing(loads: [Load], capacity: Size) -> Link {
   link
 }
 
-// Makes the same link, but gives the idle level its final weight first, and then divides as the
-// recurrence does. No older weight has to be scaled.
+// Code that weighs many hours calls this in place of `new`, whose choice is tuned for one large
+// link. Over many hours, small links take time too, and there dividing pays off at narrower widths.
+// By measurement, `new` makes --every-hour take up to 1.5 times as long if the widest calls have 12
+// to 18 channels, though it's quicker if they're all much narrower.
 pub fn Link.by_division(loads: [Load], capacity: Size) -> Link {
   claim result.loads == loads and result.capacity == capacity
 
@@ -108,75 +115,6 @@ fn idle_weight(loads: ProofOnly<List<Load>>, capacity: Size) -> Integer {
   var product = Integer.from_int(1)
   for done in 0..capacity { product = product.mul_int(hour * (done + 1)) }
   product
-}
-
-// What the recurrence gives if the idle level weighs `idle`, and each division is rounded down.
-pub spec fn rounded_weight(loads: [Load], idle: Int, busy: Int) -> Int {
-  decreases (max(busy, 0), loads.size + 1)
-
-  if busy < 0 { return 0 }
-  if busy == 0 { return idle }
-  rounded_inflow(loads, loads, idle, busy).floor_div(3600 * busy)
-}
-
-// The sum of those weights, from the idle level up to and including `busy`.
-pub spec fn rounded_total(loads: [Load], idle: Int, busy: Int) -> Int {
-  if busy < 0 { return 0 }
-  rounded_total(loads, idle, busy - 1) + rounded_weight(loads, idle, busy)
-}
-
-// The fields are like a Link's, but the weights may have been rounded.
-pub data Levels { by_free: List<Integer>, total: Integer }
-
-pub fn divide_levels(loads: [Load], capacity: Size, idle: Integer) -> Levels {
-  claim result.by_free.size <= capacity + 1
-  claim every load in loads { result.by_free.size >= min(load.width, capacity + 1) }
-  claim every free in 0..result.by_free.size {
-    result.by_free[free].value() == rounded_weight(loads, idle.value(), capacity - free)
-  }
-
-  claim result.total.value() == rounded_total(loads, idle.value(), capacity)
-
-  var total = idle, latest = Deque.of([idle])
-  for below in 0..capacity {
-    // `latest` runs down from the level that was weighed last.
-    invariant every i in 0..latest.size {
-      latest[i].value() == rounded_weight(loads, idle.value(), below - i)
-    }
-
-    next = divided_weight(loads, proof_only(idle), latest, below + 1)
-    if loads.all(load => load.width <= latest.size) { latest.pop_back() }
-    total = total.add(next)
-    latest.push_front(next)
-  }
-
-  Levels { by_free: latest.into_list(), total }
-}
-
-// Returns the weight of `busy` channels, given those of the levels just below it, highest first.
-fn divided_weight(
-  loads: [Load],
-  idle: ProofOnly<Integer>,
-  latest: Deque<Integer>,
-  busy: Size,
-) -> Integer {
-  proved require busy >= 1
-  proved require every i in 0..latest.size {
-    latest[i].value() == rounded_weight(loads, idle.value(), busy - 1 - i)
-  }
-
-  claim result.value() == rounded_weight(loads, idle.value(), busy)
-
-  var sum = Integer.from_int(0)
-  for done, load in loads {
-    invariant sum.value() == rounded_inflow(loads[..done], loads, idle.value(), busy)
-
-    if load.width > busy { continue }
-    sum = sum.add(latest[load.width - 1].mul_int(load.seconds * load.width))
-  }
-
-  parts = sum.div_rem_floor(Integer.from_int(hour * busy)) else panic("a channel is busy")
-  parts.quotient
 }
 
 pub fn Link.add_channel(edit self) {

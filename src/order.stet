@@ -81,6 +81,7 @@ fn serves_hours(hours: [Hour], targets: [Target], capacity: Int) -> Bool {
 
 // A trunk may be far larger than the traffic needs, and too large to weigh. Even a smaller one is
 // slow to weigh exactly in every hour, so that's kept for odds that are too near a target to call.
+// Even that can be every hour, so it always divides (see `Link.by_division`).
 fn serves(loads: [Load], targets: [Target], capacity: Int) -> Bool {
   claim result == is_enough(loads, targets, capacity)
 

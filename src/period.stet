@@ -81,6 +81,7 @@ fn smallest_link(hours: [Hour], targets: [Target], busiest: Link, earlier: Surve
   }
 }
 
+// This may add an hour for every type, so it divides, as the survey did (see `Link.by_division`).
 fn add_worst_hours(edit hard: List<Link>, capacity: Size, hours: [Hour], found: Survey) {
   claim if are_links_of(old hard, hours, capacity) { are_links_of(hard, hours, capacity) }
 

@@ -131,7 +131,8 @@ pub fn make(hours: [Hour], targets: [Target], capacity: Size) -> Survey {
   survey
 }
 
-// The link with one channel fewer comes almost free, if it's weighed on the way.
+// The link with one channel fewer comes almost free, if it's weighed on the way. This runs for
+// every hour, so it always divides (see `Link.by_division`).
 fn weigh(loads: [Load], targets: [Target], capacity: Size) -> Weighed {
   proved require loads.size == targets.size
   claim is_weighing_of(result, loads, targets, capacity)

@@ -1,4 +1,5 @@
-// Why scaling the weights changes neither the recurrence nor the odds.
+// Why both ways of making a link are exact: scaling the weights keeps the recurrence, and dividing
+// from the final idle weight rounds nothing. It also has the bounds on the weights and the odds.
 part of link
 
 // What `terms`, which are some of the `loads`, add to the right side of the recurrence.
@@ -61,16 +62,6 @@ proof fn shortage_after_growth(loads: [Load], capacity: Int, needed: Int) {
       + weight(loads, capacity + 1, capacity + 1)
 
   if needed > 0 { shortage_after_growth(loads, capacity, needed - 1) }
-}
-
-// The same as `inflow`, for rounded weights. With `sum`, the prover can't see that it ends.
-pub spec fn rounded_inflow(terms: [Load], loads: [Load], idle: Int, busy: Int) -> Int {
-  decreases (max(busy, 0), terms.size)
-
-  if busy <= 0 { return 0 }
-  last = terms.last() else return 0
-  rounded_inflow(terms[..terms.size - 1], loads, idle, busy)
-    + last.seconds * last.width * rounded_weight(loads, idle, busy - last.width)
 }
 
 spec fn is_exact_below(loads: [Load], capacity: Int, level: Int) -> Bool {
