@@ -12,7 +12,7 @@ import ./sizing { Target, is_enough, is_within }
 import ./survey { Outcome, Survey, no_smaller_link_serves, serves_every_hour }
 import ./traffic { Load, Time, hour }
 
-part proofs/report, proofs/period_report
+part proofs/report, proofs/hour_report, proofs/order_report, proofs/period_report
 
 // The first row names the columns.
 pub data Section { heading: Text, rows: List<List<Text>>, footer: Text = "" }
@@ -25,123 +25,6 @@ pub data Report {
 }
 
 pub data PeriodReport { asked: Section?, smallest: Section, first_miss: Section? }
-
-// Every heading and cell says what the plan does. The rules for each are in this module's parts.
-pub spec fn is_report_of(
-  report: Report,
-  types: [CallType],
-  sized: Plan,
-  with_fractions: Bool,
-) -> Bool {
-  shows_hour(report.busiest_hour, types, sized.busiest_hour)
-    and shows_recommendation(report.smallest, types, sized.smallest, sized.order, with_fractions)
-    and (if sized.period is some(whole) {
-      report.every_hour is some(added) and shows_period(added, types, whole, with_fractions)
-    } else {
-      report.every_hour is none
-    })
-    and if sized.asked is some(asked) {
-      report.asked is some(section)
-        and shows_judgment(section, types, asked, sized.smallest.capacity, with_fractions)
-    } else {
-      report.asked is none
-    }
-}
-
-// Nobody is sent to buy a link that misses a target, or told that a smaller one than that will do.
-pub proof fn advice_is_consistent(
-  report: Report,
-  types: [CallType],
-  sized: Plan,
-  capacity: Size?,
-  trunk_size: TrunkSize?,
-  with_fractions: Bool,
-) {
-  require is_plan_for(sized, types, capacity, trunk_size)
-  require is_report_of(report, types, sized, with_fractions)
-  claim every i in 0..types.size { report.smallest.rows[i + 1][3] == "met" }
-  claim if capacity is some(asked) and asked < sized.smallest.capacity {
-    report.asked is some(section) and any i in 0..types.size { section.rows[i + 1][3] == "missed" }
-  }
-
-  // The heading on the link that was asked about goes by `is_enough`, so its verdicts agree with
-  // it.
-  claim if sized.asked is some(asked) and report.asked is some(section) {
-    is_enough(asked.loads, targets_of(types), asked.capacity)
-      == every i in 0..types.size { section.rows[i + 1][3] == "met" }
-  }
-}
-
-// The same holds of the link for every hour, and the report names an hour that needs its last
-// channel.
-pub proof fn advice_for_every_hour_is_consistent(
-  added: PeriodReport,
-  types: [CallType],
-  whole: Period,
-  capacity: Size?,
-  trunk_size: TrunkSize?,
-  with_fractions: Bool,
-) {
-  require is_period_for(whole, targets_of(types), capacity, trunk_size)
-  require shows_period(added, types, whole, with_fractions)
-  claim every i in 0..types.size { added.smallest.rows[i + 1][3] == "met" }
-  claim (added.first_miss is none) == (whole.smallest.capacity == 0)
-  claim if capacity is some(asked) and asked < whole.smallest.capacity {
-    added.asked is some(section) and any i in 0..types.size { section.rows[i + 1][3] == "missed" }
-  }
-
-  survey.counts_agree(whole.smallest, whole.hours, targets_of(types))
-  if whole.asked is some(asked) { survey.counts_agree(asked, whole.hours, targets_of(types)) }
-}
-
-// Whoever would miss a target by just rounding a smallest link up to whole trunks is warned under
-// that link's order, and nobody else is.
-pub proof fn warns_when_rounding_up_misses(
-  report: Report,
-  types: [CallType],
-  sized: Plan,
-  capacity: Size?,
-  trunk_size: TrunkSize,
-  with_fractions: Bool,
-) {
-  require is_plan_for(sized, types, capacity, trunk_size)
-  require is_report_of(report, types, sized, with_fractions)
-  claim has_fair_warning(
-    report.smallest,
-    sized.order,
-    sized.smallest.capacity,
-    [sized.busiest_hour],
-    targets_of(types),
-  )
-
-  claim if sized.period is some(whole) {
-    report.every_hour is some(added)
-      and has_fair_warning(
-        added.smallest,
-        whole.order,
-        whole.smallest.capacity,
-        whole.hours,
-        targets_of(types),
-      )
-  }
-
-  targets = targets_of(types)
-  if sized.order is some(ordered) {
-    only_a_miss_adds_trunks(ordered, sized.smallest.capacity, [sized.busiest_hour], targets)
-  }
-
-  if sized.period is some(whole) and whole.order is some(ordered) {
-    only_a_miss_adds_trunks(ordered, whole.smallest.capacity, whole.hours, targets)
-  }
-}
-
-// Orders change nothing in a report but the lines under the smallest links' tables.
-pub proof fn orders_only_add_lines(types: [CallType], sized: Plan, with_fractions: Bool) {
-  claim if make(types, sized, with_fractions) returns ordered
-      and make(types, without_orders(sized), with_fractions) returns usual {
-    differ_only_in_orders(ordered, usual)
-  }
-}
 
 pub fn make(types: [CallType], sized: Plan, with_fractions: Bool) -> Report {
   claim is_report_of(result, types, sized, with_fractions)

@@ -1,6 +1,28 @@
 // What each heading and cell that --every-hour adds has to say, in terms of the surveys.
 part of report
 
+// The link for every hour shows no miss, and any smaller one does. The report also names an hour
+// that needs its last channel.
+pub proof fn advice_for_every_hour_is_consistent(
+  added: PeriodReport,
+  types: [CallType],
+  whole: Period,
+  capacity: Size?,
+  trunk_size: TrunkSize?,
+  with_fractions: Bool,
+) {
+  require is_period_for(whole, targets_of(types), capacity, trunk_size)
+  require shows_period(added, types, whole, with_fractions)
+  claim every i in 0..types.size { added.smallest.rows[i + 1][3] == "met" }
+  claim (added.first_miss is none) == (whole.smallest.capacity == 0)
+  claim if capacity is some(asked) and asked < whole.smallest.capacity {
+    added.asked is some(section) and any i in 0..types.size { section.rows[i + 1][3] == "missed" }
+  }
+
+  survey.counts_agree(whole.smallest, whole.hours, targets_of(types))
+  if whole.asked is some(asked) { survey.counts_agree(asked, whole.hours, targets_of(types)) }
+}
+
 spec fn shows_period(
   added: PeriodReport,
   types: [CallType],
