@@ -2,7 +2,7 @@
 //
 // As an hour slides over a call, the call's part in it rises, stays level and falls, in straight
 // lines. So the total is made of straight lines too, and its peak is at one of their corners.
-import ./traffic { Call, Stream, Time, Width, hour, overlap }
+import ./traffic { Call, Stream, Time, Width, seconds_per_hour, overlap }
 
 part proofs/busy_hour
 
@@ -131,15 +131,15 @@ fn add_corners(edit corners: List<Corner>, call: Call, width: Width) {
   }
 
   end = call.start + call.duration
-  corners.push(Corner { at: call.start - hour, bend: width })
-  corners.push(Corner { at: end - hour, bend: -width })
+  corners.push(Corner { at: call.start - seconds_per_hour, bend: width })
+  corners.push(Corner { at: end - seconds_per_hour, bend: -width })
   corners.push(Corner { at: call.start, bend: -width })
   corners.push(Corner { at: end, bend: width })
 }
 
 // Returns where the total is first at its highest, or none if it never rises.
 fn first_peak(corners: [Corner]) -> Int? {
-  proved require is_in_order(corners)
+  proved require are_sorted(corners)
   proved require slope_after(corners) == 0
   claim if result is none {
     every time: Int { height(corners, time) <= 0 }

@@ -20,7 +20,7 @@ pub spec fn is_close(odds: Fraction, loads: [Load], capacity: Int, width: Int, p
 }
 
 // Returns whether the link meets every target, or none if it takes the exact odds to tell.
-pub fn meets_all(loads: [Load], targets: [Target], capacity: Size) -> Bool? {
+pub fn verdict_if_clear(loads: [Load], targets: [Target], capacity: Size) -> Bool? {
   require loads.size == targets.size
   claim if result is some(verdict) { verdict == is_enough(loads, targets, capacity) }
 

@@ -6,7 +6,7 @@ import big { Integer }
 import ./fraction { Fraction }
 import ./link { inflow, total_weight, weight, weight_short_of }
 import ./sizing { Target, is_enough, is_within }
-import ./traffic { Load, hour }
+import ./traffic { Load, seconds_per_hour }
 
 part proofs/headroom
 
@@ -17,7 +17,7 @@ pub fn is_ample(loads: [Load], targets: [Target], capacity: Int) -> Bool {
 
   widest = loads.map(load => load.width).max() else return true
   channel_seconds = loads.sum(load => i128(load.seconds) * load.width)
-  var level = 2 * channel_seconds / hour + 1, parts = Integer.from_int(1)
+  var level = 2 * channel_seconds / seconds_per_hour + 1, parts = Integer.from_int(1)
   proof no_level_outweighs_all(loads, capacity, level)
   while level + widest <= capacity {
     // No level from this one up has more than 1 / `parts` of all the weight.

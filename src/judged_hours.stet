@@ -149,7 +149,7 @@ fn quarter_starts(calls: [Call]) -> List<Int> {
     invariant every start in starts { is_quarter_with_traffic(calls[..done], start) }
 
     if call.duration == 0 { continue }
-    var next = ((call.start - traffic.hour).floor_div(quarter) + 1) * quarter
+    var next = ((call.start - traffic.seconds_per_hour).floor_div(quarter) + 1) * quarter
     if starts.last() is some(last) { next = max(next, last + quarter) }
     while next < call.start + call.duration {
       invariant every start in starts {

@@ -11,7 +11,7 @@
 import big { Integer }
 import ./fraction { Fraction }
 import ./rounded_levels { Levels, divide_levels, rounded_inflow, rounded_total, rounded_weight }
-import ./traffic { Load, hour }
+import ./traffic { Load, seconds_per_hour }
 
 part proofs/link
 
@@ -113,7 +113,7 @@ fn idle_weight(loads: ProofOnly<List<Load>>, capacity: Size) -> Integer {
   claim result.value() == weight(loads, capacity, 0)
 
   var product = Integer.from_int(1)
-  for done in 0..capacity { product = product.mul_int(hour * (done + 1)) }
+  for done in 0..capacity { product = product.mul_int(seconds_per_hour * (done + 1)) }
   product
 }
 
@@ -122,7 +122,7 @@ pub fn Link.add_channel(edit self) {
 
   proof shortage_after_growth(@loads, @capacity, @capacity + 1)
   full = @next_weight()
-  scale = hour * (@capacity + 1)
+  scale = seconds_per_hour * (@capacity + 1)
   if @loads.all(load => load.width <= @by_free.size) { _ = @by_free.pop() }
   for edit older in @by_free { older = older.mul_int(scale) }
   @total = @total.mul_int(scale).add(full)

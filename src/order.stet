@@ -86,6 +86,6 @@ fn serves(loads: [Load], targets: [Target], capacity: Int) -> Bool {
   claim result == is_enough(loads, targets, capacity)
 
   if headroom.is_ample(loads, targets, capacity) { return true }
-  estimate.meets_all(loads, targets, capacity)
+  estimate.verdict_if_clear(loads, targets, capacity)
     else sizing.meets_all(Link.by_division(loads, capacity), targets)
 }

@@ -46,7 +46,7 @@ pub fn make(
   claim result.hours == hours and is_period_for(result, targets, capacity, trunk_size)
 
   asked = capacity.map(size => survey.make(hours, targets, size))
-  smallest = smallest_link(hours, targets, busiest, asked)
+  smallest = survey_smallest_link(hours, targets, busiest, asked)
   ordered = trunk_size.map(size => order.make(hours, targets, smallest.capacity, size))
   Period { hours, smallest, asked, order: ordered }
 }
@@ -55,7 +55,12 @@ pub fn make(
 // links may not do. But trying every capacity in every hour is slow. So only a few hard hours are
 // tried at each capacity, and the rest are surveyed when those are all served. An `earlier` survey
 // only saves time, by showing which hours are hard.
-fn smallest_link(hours: [Hour], targets: [Target], busiest: Link, earlier: Survey?) -> Survey {
+fn survey_smallest_link(
+  hours: [Hour],
+  targets: [Target],
+  busiest: Link,
+  earlier: Survey?,
+) -> Survey {
   proved require every hour in hours { hour.loads.size == targets.size }
   proved require any hour in hours { hour.loads == busiest.loads }
   proved require no_smaller_link_serves(hours, targets, busiest.capacity)

@@ -11,7 +11,7 @@ import ./plan { Plan, is_plan_for, targets_of, without_orders }
 import ./records { CallType }
 import ./sizing { Target, is_enough, is_within }
 import ./survey { Outcome, Survey, no_smaller_link_serves, serves_every_hour }
-import ./traffic { Load, Time, hour }
+import ./traffic { Load, Time, seconds_per_hour }
 
 part report/busiest_hour, report/orders, report/period, report/layout
 part proofs/report, proofs/hour_report, proofs/order_report, proofs/period_report
@@ -59,7 +59,7 @@ fn timestamp(seconds: Time) -> Text {
 fn load_row(name: Str, load: Load) -> List<Text> {
   claim is_load_row(result, name, load)
 
-  erlangs = Fraction(load.seconds, hour)
+  erlangs = Fraction(load.seconds, seconds_per_hour)
   [name, "{load.width}", "{load.seconds}", erlangs.decimal(), erlangs.lowest_terms()]
 }
 

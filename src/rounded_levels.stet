@@ -3,7 +3,7 @@
 // So these weights aren't exact in general, and each caller proves what its own are worth.
 // link.stet starts from a weight that leaves no remainders, and estimate.stet bounds what's lost.
 import big { Integer }
-import ./traffic { Load, hour }
+import ./traffic { Load, seconds_per_hour }
 
 // What the recurrence gives if the idle level weighs `idle`, and each division is rounded down.
 pub spec fn rounded_weight(loads: [Load], idle: Int, busy: Int) -> Int {
@@ -82,6 +82,7 @@ fn divided_weight(
     sum = sum.add(latest[load.width - 1].mul_int(load.seconds * load.width))
   }
 
-  parts = sum.div_rem_floor(Integer.from_int(hour * busy)) else panic("a channel is busy")
+  parts =
+    sum.div_rem_floor(Integer.from_int(seconds_per_hour * busy)) else panic("a channel is busy")
   parts.quotient
 }

@@ -1,6 +1,6 @@
 // Calls, and how much of them falls inside an hour. Times are in seconds since 1970.
 
-pub const hour = 3600
+pub const seconds_per_hour = 3600
 
 // The years 0 to 9999, which are all that a timestamp can name.
 pub type Time = Int where -62_167_219_200 <= it <= 253_402_300_799
@@ -13,7 +13,7 @@ pub data Call { start: Time, duration: Size }
 // All the recorded calls of one type.
 pub data Stream { width: Width, calls: List<Call> = [] }
 
-// A type's load in an hour, which is `seconds / hour` erlangs.
+// A type's load in an hour, which is `seconds / seconds_per_hour` erlangs.
 pub data Load { width: Width, seconds: Int } where seconds >= 0
 
 // What's left of a call without its seconds before the hour and after it.
@@ -28,7 +28,7 @@ pub spec fn overlap(call: Call, hour_start: Int) -> Int {
 fn Call.seconds_inside(self, hour_start: Time) -> Int {
   claim result == overlap(self, hour_start)
 
-  max(min(@start + @duration, hour_start + hour) - max(@start, hour_start), 0)
+  max(min(@start + @duration, hour_start + seconds_per_hour) - max(@start, hour_start), 0)
 }
 
 pub fn Stream.load(self, hour_start: Time) -> Load {

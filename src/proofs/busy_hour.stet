@@ -10,7 +10,7 @@ spec fn slope_after(corners: [Corner]) -> Int { corners.sum(corner => corner.ben
 
 spec fn offset_after(corners: [Corner]) -> Int { -corners.sum(corner => corner.bend * corner.at) }
 
-spec fn is_in_order(corners: [Corner]) -> Bool {
+spec fn are_sorted(corners: [Corner]) -> Bool {
   every i in 0..corners.size {
     every j in i..corners.size { corners[i].at <= corners[j].at }
   }

@@ -186,7 +186,7 @@ spec fn are_apart(low: Fraction, high: Fraction, parts: Int) -> Bool {
   gap * parts > low.denominator.value() * high.denominator.value()
 }
 
-proof fn margin_keeps_order(
+proof fn margin_keeps_comparison(
   refused: Int,
   total: Int,
   odds: Fraction,
@@ -224,5 +224,5 @@ proof fn margin_decides(
   link.odds_make_sense(loads, capacity, 0, 0)
   link.odds_make_sense(loads, capacity, width, width)
   (refused, total) = (weight_short_of(loads, capacity, width), total_weight(loads, capacity))
-  margin_keeps_order(refused, total, odds, parts, target)
+  margin_keeps_comparison(refused, total, odds, parts, target)
 }

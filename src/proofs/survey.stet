@@ -21,7 +21,7 @@ spec fn is_next_outcome(
     }
 }
 
-proof fn order_is_transitive(refused: Int, total: Int, low: Fraction, high: Fraction) {
+proof fn comparison_is_transitive(refused: Int, total: Int, low: Fraction, high: Fraction) {
   require total > 0, is_above(high, low)
   require refused * low.denominator.value() <= low.numerator.value() * total
   claim refused * high.denominator.value() < high.numerator.value() * total
@@ -41,7 +41,7 @@ proof fn better_than_higher_odds(
   refused = weight_short_of(hour.loads, capacity, hour.loads[index].width)
 
   // The rest is plain arithmetic, which is much quicker to prove apart from the recurrence.
-  order_is_transitive(refused, total_weight(hour.loads, capacity), low, high)
+  comparison_is_transitive(refused, total_weight(hour.loads, capacity), low, high)
 }
 
 proof fn outcome_takes_an_hour(
