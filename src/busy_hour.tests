@@ -33,5 +33,5 @@ test "the widest and longest calls at the ends of time don't overflow" {
 test "agrees with trying every second" (drawn: List<(u8, u16, u16)>, is_coarse: Bool) {
   calls = samples.calls_of(drawn, is_coarse, start_below: 18_000, duration_below: 5400)
   streams = samples.streams_of([1, 2, 6], calls)
-  expect find(streams) == model.busiest_hour(streams, 18_000 + 5400)
+  expect find(streams) == model.find_busiest_start(streams, 18_000 + 5400)
 }

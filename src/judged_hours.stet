@@ -13,8 +13,8 @@ pub table Limit | message: LogLine {
 // There's one load for each call type, in the same order.
 pub data Hour { start: Time, loads: List<Load> }
 
-pub spec fn is_judged(streams: [Stream], busiest: Int, start: Int) -> Bool {
-  start == busiest or any stream in streams { is_quarter_with_traffic(stream.calls, start) }
+pub spec fn is_judged(streams: [Stream], busiest_start: Int, start: Int) -> Bool {
+  start == busiest_start or any stream in streams { is_quarter_with_traffic(stream.calls, start) }
 }
 
 pub spec fn is_quarter_with_traffic(calls: [Call], start: Int) -> Bool {
@@ -30,14 +30,14 @@ pub spec fn has_own_loads(hour: Hour, streams: [Stream]) -> Bool {
 }
 
 // No judged hour is left out or listed twice, and no other is listed.
-pub spec fn are_hours_of(hours: [Hour], streams: [Stream], busiest: Int) -> Bool {
+pub spec fn are_hours_of(hours: [Hour], streams: [Stream], busiest_start: Int) -> Bool {
   (every start: Int {
-    if is_judged(streams, busiest, start) {
+    if is_judged(streams, busiest_start, start) {
       any hour in hours { hour.start == start }
     }
   })
     and (every hour in hours {
-      is_judged(streams, busiest, hour.start) and has_own_loads(hour, streams)
+      is_judged(streams, busiest_start, hour.start) and has_own_loads(hour, streams)
     })
     and every i in 0..hours.size {
       every j in 0..i { hours[j].start < hours[i].start }
@@ -50,30 +50,30 @@ pub spec fn is_rising(starts: [Int]) -> Bool {
   }
 }
 
-pub spec fn has_too_many(streams: [Stream], busiest: Int) -> Bool {
+pub spec fn has_too_many(streams: [Stream], busiest_start: Int) -> Bool {
   any starts: List<Int> {
     starts.size > 40_000
       and is_rising(starts)
-      and every start in starts { is_judged(streams, busiest, start) }
+      and every start in starts { is_judged(streams, busiest_start, start) }
   }
 }
 
-pub spec fn has_one_out_of_range(streams: [Stream], busiest: Int) -> Bool {
+pub spec fn has_one_out_of_range(streams: [Stream], busiest_start: Int) -> Bool {
   any start: Int {
-    is_judged(streams, busiest, start) and Time.of(start) is none
+    is_judged(streams, busiest_start, start) and Time.of(start) is none
   }
 }
 
-// Returns the hours, earliest first. `busiest` is the start of the busiest one.
-pub fn list(streams: [Stream], busiest: Time) -> List<Hour> {
+// Returns the hours, earliest first.
+pub fn list(streams: [Stream], busiest_start: Time) -> List<Hour> {
   claim if succeeds {
-    are_hours_of(result, streams, busiest) and result.size <= 40_000
+    are_hours_of(result, streams, busiest_start) and result.size <= 40_000
   }
 
-  claim if fails Limit.too_many { has_too_many(streams, busiest) }
-  claim if fails Limit.out_of_range { has_one_out_of_range(streams, busiest) }
+  claim if fails Limit.too_many { has_too_many(streams, busiest_start) }
+  claim if fails Limit.out_of_range { has_one_out_of_range(streams, busiest_start) }
 
-  starts = starts_of(streams, busiest)
+  starts = starts_of(streams, busiest_start)
   var hours = starts.map(start => Hour { start, loads: [] })
   for done, stream in streams {
     invariant hours.size == starts.size
@@ -90,7 +90,7 @@ pub fn list(streams: [Stream], busiest: Time) -> List<Hour> {
   hours
 }
 
-fn starts_of(streams: [Stream], busiest: Time) -> List<Time> {
+fn starts_of(streams: [Stream], busiest_start: Time) -> List<Time> {
   claim if succeeds { result.size <= 40_000 }
   claim if succeeds {
     every i in 0..result.size {
@@ -99,30 +99,30 @@ fn starts_of(streams: [Stream], busiest: Time) -> List<Time> {
   }
 
   claim if succeeds {
-    every start in result { is_judged(streams, busiest, start) }
+    every start in result { is_judged(streams, busiest_start, start) }
   }
 
   claim if succeeds {
     every start: Int {
-      if is_judged(streams, busiest, start) {
+      if is_judged(streams, busiest_start, start) {
         any listed in result { listed == start }
       }
     }
   }
 
-  claim if fails Limit.too_many { has_too_many(streams, busiest) }
-  claim if fails Limit.out_of_range { has_one_out_of_range(streams, busiest) }
+  claim if fails Limit.too_many { has_too_many(streams, busiest_start) }
+  claim if fails Limit.out_of_range { has_one_out_of_range(streams, busiest_start) }
 
   var calls = streams.flat_map(stream => stream.calls)
   calls.sort_by_int(call => call.start)
   prove every start: Int {
-    is_judged(streams, busiest, start)
-      == (start == busiest or is_quarter_with_traffic(calls, start))
+    is_judged(streams, busiest_start, start)
+      == (start == busiest_start or is_quarter_with_traffic(calls, start))
   }
 
   var starts = quarter_starts(calls)
-  if not starts.has(busiest) {
-    starts.insert(starts.partition_point(start => start < busiest), busiest)
+  if not starts.has(busiest_start) {
+    starts.insert(starts.partition_point(start => start < busiest_start), busiest_start)
   }
 
   prove is_rising(starts)

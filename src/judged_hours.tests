@@ -1,9 +1,9 @@
 import ./model
 import ./samples
 
-fn starts_for(calls: [(Int, Int)], busiest: Time) -> List<Time> {
+fn starts_for(calls: [(Int, Int)], busiest_start: Time) -> List<Time> {
   stream = Stream { width: 1, calls: calls.map(((start, duration)) => Call { start, duration }) }
-  starts_of([stream], busiest)
+  starts_of([stream], busiest_start)
 }
 
 test "an hour is judged if it holds a second of a call, and not if it only touches one" {
@@ -47,6 +47,6 @@ test "each hour has its own load for every type" {
 test "agrees with trying every quarter hour" (drawn: List<(u8, u16, u16)>, is_coarse: Bool) {
   calls = samples.calls_of(drawn, is_coarse, start_below: 45_000, duration_below: 9000)
   streams = samples.streams_of([1, 2, 6], calls)
-  busiest = model.busiest_hour(streams, 54_000) else return
-  expect list(streams, busiest) == model.hours_to_judge(streams, busiest, 54_000)
+  busiest_start = model.find_busiest_start(streams, 54_000) else return
+  expect list(streams, busiest_start) == model.hours_to_judge(streams, busiest_start, 54_000)
 }

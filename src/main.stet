@@ -80,10 +80,10 @@ fn read_records(options: Options) -> List<CallType> {
 fn run(options: Options) -> Report {
   claim if succeeds {
     any read_records(given) returned types {
-      given == options and any sized: Plan {
-        is_plan_for(sized, types, options.capacity, options.trunk)
-          and (sized.period is not none) == options.every_hour
-          and is_report_of(result, types, sized, options.exact)
+      given == options and any plan: Plan {
+        is_plan_for(plan, types, options.capacity, options.trunk)
+          and (plan.period is not none) == options.every_hour
+          and is_report_of(result, types, plan, options.exact)
       }
     }
   }
@@ -93,9 +93,9 @@ fn run(options: Options) -> Report {
   }
 
   types = read_records(options)
-  sized = plan.make(types, options.capacity, options.every_hour, options.trunk)
+  plan = plan.make(types, options.capacity, options.every_hour, options.trunk)
     else fail BadInput { message: "there's no busiest hour, because no call lasts a second" }
-  report.make(types, sized, options.exact)
+  report.make(types, plan, options.exact)
 }
 
 fn main() -> u8 {

@@ -7,7 +7,7 @@ import ./sizing { Target }
 import ./traffic { Load, Stream }
 
 // Tries every hour, and counts its busy channels second by second. All calls end by `end`.
-pub fn busiest_hour(streams: [Stream], end: Int) -> Int? {
+pub fn find_busiest_start(streams: [Stream], end: Int) -> Int? {
   var busy = List.filled(end + 3600, 0), first = end
   for each_stream in streams {
     for call in each_stream.calls {
@@ -26,11 +26,11 @@ pub fn busiest_hour(streams: [Stream], end: Int) -> Int? {
 }
 
 // Tries every second as the start of a judged hour. All calls are between 0 and `end`.
-pub fn hours_to_judge(streams: [Stream], busiest: Int, end: Int) -> List<Hour> {
+pub fn hours_to_judge(streams: [Stream], busiest_start: Int, end: Int) -> List<Hour> {
   in_progress = streams.map(stream => calls_by_second(stream, end + 3600))
   var hours = List<Hour>()
   for start in -3600..end {
-    if start % 900 != 0 and start != busiest { continue }
+    if start % 900 != 0 and start != busiest_start { continue }
     loads = List.filled_by(streams.size, i => Load {
       width: streams[i].width,
       seconds: in_progress[i][max(start, 0)..start + 3600].sum(),

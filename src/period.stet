@@ -32,21 +32,21 @@ spec fn are_links_of(links: [Link], hours: [Hour], capacity: Int) -> Bool {
   }
 }
 
-// `busiest` is the smallest link for the busiest of the hours.
+// `busiest_link` is the smallest link for the busiest of the hours.
 pub fn make(
   hours: [Hour],
   targets: [Target],
-  busiest: Link,
+  busiest_link: Link,
   capacity: Size?,
   trunk_size: TrunkSize?,
 ) -> Period {
   proved require every hour in hours { hour.loads.size == targets.size }
-  proved require any hour in hours { hour.loads == busiest.loads }
-  proved require no_smaller_link_serves(hours, targets, busiest.capacity)
+  proved require any hour in hours { hour.loads == busiest_link.loads }
+  proved require no_smaller_link_serves(hours, targets, busiest_link.capacity)
   claim result.hours == hours and is_period_for(result, targets, capacity, trunk_size)
 
   asked = capacity.map(size => survey.make(hours, targets, size))
-  smallest = survey_smallest_link(hours, targets, busiest, asked)
+  smallest = survey_smallest_link(hours, targets, busiest_link, asked)
   ordered = trunk_size.map(size => order.make(hours, targets, smallest.capacity, size))
   Period { hours, smallest, asked, order: ordered }
 }
@@ -58,17 +58,17 @@ pub fn make(
 fn survey_smallest_link(
   hours: [Hour],
   targets: [Target],
-  busiest: Link,
+  busiest_link: Link,
   earlier: Survey?,
 ) -> Survey {
   proved require every hour in hours { hour.loads.size == targets.size }
-  proved require any hour in hours { hour.loads == busiest.loads }
-  proved require no_smaller_link_serves(hours, targets, busiest.capacity)
+  proved require any hour in hours { hour.loads == busiest_link.loads }
+  proved require no_smaller_link_serves(hours, targets, busiest_link.capacity)
   claim is_survey_of(result, hours, targets)
   claim serves_every_hour(hours, targets, result.capacity)
   claim no_smaller_link_serves(hours, targets, result.capacity)
 
-  var hard: List<Link> = [busiest], capacity = busiest.capacity
+  var hard: List<Link> = [busiest_link], capacity = busiest_link.capacity
   if earlier is some(found) { add_worst_hours(edit hard, capacity, hours, found) }
   loop {
     // A capacity is only passed over when some hour has missed a target on it.

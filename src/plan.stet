@@ -41,10 +41,10 @@ pub spec fn is_plan_for(
     and is_enough(loads, targets, plan.smallest.capacity)
     and (every smaller in 0..plan.smallest.capacity { not is_enough(loads, targets, smaller) })
     and is_order_for(plan.order, [plan.busiest_hour], targets, trunk_size)
-    and (if plan.period is some(whole) {
-      are_hours_of(whole.hours, streams, plan.busiest_hour.start)
-        and whole.hours.size <= 40_000
-        and is_period_for(whole, targets, capacity, trunk_size)
+    and (if plan.period is some(period) {
+      are_hours_of(period.hours, streams, plan.busiest_hour.start)
+        and period.hours.size <= 40_000
+        and is_period_for(period, targets, capacity, trunk_size)
     })
     and if plan.asked is some(asked) {
       asked.loads == loads and capacity == asked.capacity
@@ -83,15 +83,15 @@ pub proof fn no_order_falls_short(
   require is_plan_for(plan, types, capacity, trunk_size)
   claim plan.order is some(for_hour)
     and for_hour.trunks * trunk_size >= plan.smallest.capacity
-    and if plan.period is some(whole) {
-      whole.order is some(for_period)
-        and for_period.trunks * trunk_size >= whole.smallest.capacity
+    and if plan.period is some(period) {
+      period.order is some(for_period)
+        and for_period.trunks * trunk_size >= period.smallest.capacity
         and for_period.trunks >= for_hour.trunks
     }
 
-  if plan.period is some(whole) and whole.order is some(for_period) {
+  if plan.period is some(period) and period.order is some(for_period) {
     channels = for_period.trunks * trunk_size
-    every_hour_serves_the_busiest(types, plan.busiest_hour, whole.hours, channels)
+    every_hour_serves_the_busiest(types, plan.busiest_hour, period.hours, channels)
     if plan.order is some(for_hour) {
       order.is_the_fewest(for_hour, for_period.trunks, [plan.busiest_hour], targets_of(types))
     }
@@ -123,25 +123,25 @@ pub fn make(
   }
 
   streams = types.map(call_type => call_type.stream)
-  hour_start = try busy_hour.find(streams)
+  busiest_start = try busy_hour.find(streams)
 
   // This comes before any sizing, which can be slow, so that a broken limit is refused promptly.
-  hours = if every_hour { some(judged_hours.list(streams, hour_start)) } else { none }
+  hours = if every_hour { some(judged_hours.list(streams, busiest_start)) } else { none }
 
-  loads = types.map(call_type => call_type.stream.load(hour_start))
+  loads = types.map(call_type => call_type.stream.load(busiest_start))
   targets = types.map(call_type => call_type.target)
   smallest = sizing.smallest_link(loads, targets)
   prove if hours is some(judged) {
-    any hour in judged { hour.start == hour_start }
+    any hour in judged { hour.start == busiest_start }
   }
 
   prove if hours is some(judged) {
     every hour in judged {
-      if hour.start == hour_start { hour.loads == loads }
+      if hour.start == busiest_start { hour.loads == loads }
     }
   }
 
-  busiest_hour = Hour { start: hour_start, loads }
+  busiest_hour = Hour { start: busiest_start, loads }
   Plan {
     busiest_hour,
     period: hours.map(judged => period.make(judged, targets, smallest, capacity, trunk_size)),
@@ -154,7 +154,7 @@ pub fn make(
 }
 
 pub spec fn without_orders(plan: Plan) -> Plan {
-  Plan { ..plan, order: none, period: plan.period.map(whole => Period { ..whole, order: none }) }
+  Plan { ..plan, order: none, period: plan.period.map(period => Period { ..period, order: none }) }
 }
 
 // A trunk's size changes nothing in a plan but its orders.
@@ -164,8 +164,8 @@ pub proof fn trunks_only_add_orders(
   every_hour: Bool,
   trunk_size: TrunkSize,
 ) {
-  claim if make(types, capacity, every_hour, trunk_size) returns some(sized)
+  claim if make(types, capacity, every_hour, trunk_size) returns some(plan)
       and make(types, capacity, every_hour) returns some(usual) {
-    identical(usual, without_orders(sized))
+    identical(usual, without_orders(plan))
   }
 }

@@ -28,16 +28,14 @@ pub data Report {
 
 pub data PeriodReport { asked: Section?, smallest: Section, first_miss: Section? }
 
-pub fn make(types: [CallType], sized: Plan, with_fractions: Bool) -> Report {
-  claim is_report_of(result, types, sized, with_fractions)
+pub fn make(types: [CallType], plan: Plan, with_fractions: Bool) -> Report {
+  claim is_report_of(result, types, plan, with_fractions)
 
   Report {
-    busiest_hour: hour_section(types, sized.busiest_hour),
-    asked: sized.asked.map(
-      asked => judgment(types, asked, sized.smallest.capacity, with_fractions)
-    ),
-    smallest: recommendation(types, sized.smallest, sized.order, with_fractions),
-    every_hour: sized.period.map(whole => period_report(types, whole, with_fractions)),
+    busiest_hour: hour_section(types, plan.busiest_hour),
+    asked: plan.asked.map(asked => judgment(types, asked, plan.smallest.capacity, with_fractions)),
+    smallest: recommendation(types, plan.smallest, plan.order, with_fractions),
+    every_hour: plan.period.map(period => period_report(types, period, with_fractions)),
   }
 }
 
@@ -50,17 +48,17 @@ fn load_table(types: [CallType], loads: [Load]) -> List<List<Text>> {
   rows
 }
 
-fn timestamp(seconds: Time) -> Text {
-  claim result == time.timestamp_text(seconds, "", 0)
-
-  time.Timestamp.of(Moment.from_seconds(seconds)).format_fixed(0)
-}
-
 fn load_row(name: Str, load: Load) -> List<Text> {
   claim is_load_row(result, name, load)
 
   erlangs = Fraction(load.seconds, seconds_per_hour)
   [name, "{load.width}", "{load.seconds}", erlangs.decimal(), erlangs.lowest_terms()]
+}
+
+fn timestamp(seconds: Time) -> Text {
+  claim result == time.timestamp_text(seconds, "", 0)
+
+  time.Timestamp.of(Moment.from_seconds(seconds)).format_fixed(0)
 }
 
 fn channels(capacity: Int) -> Text {

@@ -28,11 +28,11 @@ test "the reason that's given for a larger link's miss is true, by the model's o
   })
 
   for capacity in enough + 1..=enough + 4 {
-    sized = plan.make(types, capacity) else panic("every call lasts a second")
-    section = make(types, sized, false).asked else panic("a capacity was given")
+    plan = plan.make(types, capacity) else panic("every call lasts a second")
+    section = make(types, plan, false).asked else panic("a capacity was given")
     losers = loads.filter(load => is_better_off(loads, load.width, enough, capacity))
     gainers =
-      loads.filter(load => is_better_off(loads, load.width, capacity, sized.smallest.capacity))
+      loads.filter(load => is_better_off(loads, load.width, capacity, plan.smallest.capacity))
     expect section.footer.is_empty() == losers.is_empty()
     for loser in losers {
       expect gainers.any(gainer => can_mean(section.footer, gainer.width, loser.width))

@@ -62,7 +62,7 @@ fn Case.order_lines(self, hours: [List<Load>], smallest: Int, trunk_size: Int?) 
 
 // The report by the slow models, with one space between columns.
 pub fn Case.report(self, trunk_size: Int?) -> Text? {
-  start = try model.busiest_hour(@streams, end)
+  start = try model.find_busiest_start(@streams, end)
   var text = "The busiest hour starts at {clock(start, 0)}Z.\n", loads = List<Load>()
   text += "type channels seconds erlangs exactly\n"
   for i, stream in @streams {
@@ -117,8 +117,8 @@ fn start_of(hour: Hour) -> Text {
 
 // What --every-hour adds to the report, in the same form.
 pub fn Case.added_sections(self, trunk_size: Int?) -> Text {
-  busiest = model.busiest_hour(@streams, end) else panic("there's a report")
-  hours = model.hours_to_judge(@streams, busiest, end)
+  busiest_start = model.find_busiest_start(@streams, end) else panic("there's a report")
+  hours = model.hours_to_judge(@streams, busiest_start, end)
   var smallest = 0
   while not hours.all(hour => @is_enough(hour.loads, smallest)) { smallest += 1 }
   missed = hours.count(hour => not @is_enough(hour.loads, @capacity))

@@ -5,20 +5,20 @@ part of report
 pub proof fn advice_is_consistent(
   report: Report,
   types: [CallType],
-  sized: Plan,
+  plan: Plan,
   capacity: Size?,
   trunk_size: TrunkSize?,
   with_fractions: Bool,
 ) {
-  require is_plan_for(sized, types, capacity, trunk_size)
-  require is_report_of(report, types, sized, with_fractions)
+  require is_plan_for(plan, types, capacity, trunk_size)
+  require is_report_of(report, types, plan, with_fractions)
   claim every i in 0..types.size { report.smallest.rows[i + 1][3] == "met" }
-  claim if capacity is some(asked) and asked < sized.smallest.capacity {
+  claim if capacity is some(asked) and asked < plan.smallest.capacity {
     report.asked is some(section) and any i in 0..types.size { section.rows[i + 1][3] == "missed" }
   }
 
   // The verdicts agree with the heading above them, which goes by `is_enough`.
-  claim if sized.asked is some(asked) and report.asked is some(section) {
+  claim if plan.asked is some(asked) and report.asked is some(section) {
     is_enough(asked.loads, targets_of(types), asked.capacity)
       == every i in 0..types.size { section.rows[i + 1][3] == "met" }
   }

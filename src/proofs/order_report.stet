@@ -6,46 +6,46 @@ part of report
 pub proof fn warns_when_rounding_up_misses(
   report: Report,
   types: [CallType],
-  sized: Plan,
+  plan: Plan,
   capacity: Size?,
   trunk_size: TrunkSize,
   with_fractions: Bool,
 ) {
-  require is_plan_for(sized, types, capacity, trunk_size)
-  require is_report_of(report, types, sized, with_fractions)
+  require is_plan_for(plan, types, capacity, trunk_size)
+  require is_report_of(report, types, plan, with_fractions)
   claim has_fair_warning(
     report.smallest,
-    sized.order,
-    sized.smallest.capacity,
-    [sized.busiest_hour],
+    plan.order,
+    plan.smallest.capacity,
+    [plan.busiest_hour],
     targets_of(types),
   )
 
-  claim if sized.period is some(whole) {
+  claim if plan.period is some(period) {
     report.every_hour is some(added)
       and has_fair_warning(
         added.smallest,
-        whole.order,
-        whole.smallest.capacity,
-        whole.hours,
+        period.order,
+        period.smallest.capacity,
+        period.hours,
         targets_of(types),
       )
   }
 
   targets = targets_of(types)
-  if sized.order is some(ordered) {
-    only_a_miss_adds_trunks(ordered, sized.smallest.capacity, [sized.busiest_hour], targets)
+  if plan.order is some(ordered) {
+    only_a_miss_adds_trunks(ordered, plan.smallest.capacity, [plan.busiest_hour], targets)
   }
 
-  if sized.period is some(whole) and whole.order is some(ordered) {
-    only_a_miss_adds_trunks(ordered, whole.smallest.capacity, whole.hours, targets)
+  if plan.period is some(period) and period.order is some(ordered) {
+    only_a_miss_adds_trunks(ordered, period.smallest.capacity, period.hours, targets)
   }
 }
 
 // Orders change nothing in a report but the lines under the smallest links' tables.
-pub proof fn orders_only_add_lines(types: [CallType], sized: Plan, with_fractions: Bool) {
-  claim if make(types, sized, with_fractions) returns ordered
-      and make(types, without_orders(sized), with_fractions) returns usual {
+pub proof fn orders_only_add_lines(types: [CallType], plan: Plan, with_fractions: Bool) {
+  claim if make(types, plan, with_fractions) returns ordered
+      and make(types, without_orders(plan), with_fractions) returns usual {
     differ_only_in_orders(ordered, usual)
   }
 }

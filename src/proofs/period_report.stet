@@ -6,40 +6,40 @@ part of report
 pub proof fn advice_for_every_hour_is_consistent(
   added: PeriodReport,
   types: [CallType],
-  whole: Period,
+  period: Period,
   capacity: Size?,
   trunk_size: TrunkSize?,
   with_fractions: Bool,
 ) {
-  require is_period_for(whole, targets_of(types), capacity, trunk_size)
-  require shows_period(added, types, whole, with_fractions)
+  require is_period_for(period, targets_of(types), capacity, trunk_size)
+  require shows_period(added, types, period, with_fractions)
   claim every i in 0..types.size { added.smallest.rows[i + 1][3] == "met" }
-  claim (added.first_miss is none) == (whole.smallest.capacity == 0)
-  claim if capacity is some(asked) and asked < whole.smallest.capacity {
+  claim (added.first_miss is none) == (period.smallest.capacity == 0)
+  claim if capacity is some(asked) and asked < period.smallest.capacity {
     added.asked is some(section) and any i in 0..types.size { section.rows[i + 1][3] == "missed" }
   }
 
-  survey.counts_agree(whole.smallest, whole.hours, targets_of(types))
-  if whole.asked is some(asked) { survey.counts_agree(asked, whole.hours, targets_of(types)) }
+  survey.counts_agree(period.smallest, period.hours, targets_of(types))
+  if period.asked is some(asked) { survey.counts_agree(asked, period.hours, targets_of(types)) }
 }
 
 spec fn shows_period(
   added: PeriodReport,
   types: [CallType],
-  whole: Period,
+  period: Period,
   with_fractions: Bool,
 ) -> Bool {
-  shows_period_recommendation(added.smallest, types, whole, with_fractions)
-    and (if whole.asked is some(asked) {
+  shows_period_recommendation(added.smallest, types, period, with_fractions)
+    and (if period.asked is some(asked) {
       added.asked is some(section)
-        and shows_period_judgment(section, types, whole, asked, with_fractions)
+        and shows_period_judgment(section, types, period, asked, with_fractions)
     } else {
       added.asked is none
     })
-    and if whole.smallest.first_miss_below is some(at) {
-      at < whole.hours.size
+    and if period.smallest.first_miss_below is some(at) {
+      at < period.hours.size
         and added.first_miss is some(section)
-        and shows_missed_hour(section, types, whole.hours[at])
+        and shows_missed_hour(section, types, period.hours[at])
     } else {
       added.first_miss is none
     }
@@ -48,13 +48,13 @@ spec fn shows_period(
 spec fn shows_period_judgment(
   section: Section,
   types: [CallType],
-  whole: Period,
+  period: Period,
   asked: Survey,
   with_fractions: Bool,
 ) -> Bool {
   subject = "A link of " + in_channels(asked.capacity)
-  ending = decimal_with_commas(whole.hours.size) + " hours.\n"
-  shows_outcomes(section.rows, types, whole.hours, asked, with_fractions)
+  ending = decimal_with_commas(period.hours.size) + " hours.\n"
+  shows_outcomes(section.rows, types, period.hours, asked, with_fractions)
     and if asked.hours_missed == 0 {
       section.heading == subject + " meets every target in all " + ending and section.footer == ""
     } else {
@@ -65,7 +65,7 @@ spec fn shows_period_judgment(
             + " of "
             + ending
         and section.footer
-          == if asked.capacity > whole.smallest.capacity {
+          == if asked.capacity > period.smallest.capacity {
             "A smaller link meets every target in every hour.\n"
           } else {
             ""
@@ -76,14 +76,14 @@ spec fn shows_period_judgment(
 spec fn shows_period_recommendation(
   section: Section,
   types: [CallType],
-  whole: Period,
+  period: Period,
   with_fractions: Bool,
 ) -> Bool {
-  (count, size) = (decimal_with_commas(whole.hours.size), in_channels(whole.smallest.capacity))
+  (count, size) = (decimal_with_commas(period.hours.size), in_channels(period.smallest.capacity))
   section.heading
       == "The smallest link that meets every target in all " + count + " hours has " + size + ".\n"
-    and shows_outcomes(section.rows, types, whole.hours, whole.smallest, with_fractions)
-    and shows_order(section.footer, whole.order, whole.smallest.capacity)
+    and shows_outcomes(section.rows, types, period.hours, period.smallest, with_fractions)
+    and shows_order(section.footer, period.order, period.smallest.capacity)
 }
 
 spec fn shows_missed_hour(section: Section, types: [CallType], missed: Hour) -> Bool {

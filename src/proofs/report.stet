@@ -6,19 +6,19 @@ part of report
 pub spec fn is_report_of(
   report: Report,
   types: [CallType],
-  sized: Plan,
+  plan: Plan,
   with_fractions: Bool,
 ) -> Bool {
-  shows_hour(report.busiest_hour, types, sized.busiest_hour)
-    and shows_recommendation(report.smallest, types, sized.smallest, sized.order, with_fractions)
-    and (if sized.period is some(whole) {
-      report.every_hour is some(added) and shows_period(added, types, whole, with_fractions)
+  shows_hour(report.busiest_hour, types, plan.busiest_hour)
+    and shows_recommendation(report.smallest, types, plan.smallest, plan.order, with_fractions)
+    and (if plan.period is some(period) {
+      report.every_hour is some(added) and shows_period(added, types, period, with_fractions)
     } else {
       report.every_hour is none
     })
-    and if sized.asked is some(asked) {
+    and if plan.asked is some(asked) {
       report.asked is some(section)
-        and shows_judgment(section, types, asked, sized.smallest.capacity, with_fractions)
+        and shows_judgment(section, types, asked, plan.smallest.capacity, with_fractions)
     } else {
       report.asked is none
     }

@@ -1,23 +1,23 @@
 // The sections that --every-hour adds.
 part of report
 
-fn period_report(types: [CallType], whole: Period, with_fractions: Bool) -> PeriodReport {
-  claim shows_period(result, types, whole, with_fractions)
+fn period_report(types: [CallType], period: Period, with_fractions: Bool) -> PeriodReport {
+  claim shows_period(result, types, period, with_fractions)
 
   PeriodReport {
-    asked: whole.asked.map(asked => period_judgment(types, whole, asked, with_fractions)),
-    smallest: period_recommendation(types, whole, with_fractions),
-    first_miss: whole.smallest.first_miss_below.map(at => missed_hour(types, whole.hours[at])),
+    asked: period.asked.map(asked => period_judgment(types, period, asked, with_fractions)),
+    smallest: period_recommendation(types, period, with_fractions),
+    first_miss: period.smallest.first_miss_below.map(at => missed_hour(types, period.hours[at])),
   }
 }
 
 fn period_judgment(
   types: [CallType],
-  whole: Period,
+  period: Period,
   asked: Survey,
   with_fractions: Bool,
 ) -> Section {
-  claim shows_period_judgment(result, types, whole, asked, with_fractions)
+  claim shows_period_judgment(result, types, period, asked, with_fractions)
 
   is_met = asked.hours_missed == 0
   verdict = if is_met {
@@ -27,9 +27,9 @@ fn period_judgment(
   }
 
   Section {
-    heading: "A link of {channels(asked.capacity)} {verdict} {whole.hours.size.with_commas()} hours.\n",
-    rows: outcome_table(types, whole.hours, asked, with_fractions),
-    footer: if not is_met and asked.capacity > whole.smallest.capacity {
+    heading: "A link of {channels(asked.capacity)} {verdict} {period.hours.size.with_commas()} hours.\n",
+    rows: outcome_table(types, period.hours, asked, with_fractions),
+    footer: if not is_met and asked.capacity > period.smallest.capacity {
       "A smaller link meets every target in every hour.\n"
     } else {
       ""
@@ -37,14 +37,14 @@ fn period_judgment(
   }
 }
 
-fn period_recommendation(types: [CallType], whole: Period, with_fractions: Bool) -> Section {
-  claim shows_period_recommendation(result, types, whole, with_fractions)
+fn period_recommendation(types: [CallType], period: Period, with_fractions: Bool) -> Section {
+  claim shows_period_recommendation(result, types, period, with_fractions)
 
-  (count, size) = (whole.hours.size.with_commas(), channels(whole.smallest.capacity))
+  (count, size) = (period.hours.size.with_commas(), channels(period.smallest.capacity))
   Section {
     heading: "The smallest link that meets every target in all {count} hours has {size}.\n",
-    rows: outcome_table(types, whole.hours, whole.smallest, with_fractions),
-    footer: order_lines(whole.order, whole.smallest.capacity),
+    rows: outcome_table(types, period.hours, period.smallest, with_fractions),
+    footer: order_lines(period.order, period.smallest.capacity),
   }
 }
 
