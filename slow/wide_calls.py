@@ -7,7 +7,7 @@ import os
 import sys
 
 sys.path.append(os.path.join(sys.path[0], "..", "test"))
-from timed import run
+from harness import run
 
 STRICT = [("voice", 1, 1), ("wide", 672, 5)]
 LOOSE = [("voice", 1, 1), ("wide", 672, 100)]

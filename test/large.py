@@ -1,44 +1,38 @@
 #!/usr/bin/env python3
 """Runs the built program on large records, and compares it with a plain calculation."""
-import os
 import random
-import subprocess
-import time
 from collections import defaultdict
 from decimal import Decimal
 from fractions import Fraction
 from itertools import accumulate
 
-FIRST_SECOND = 1_799_000_000
-# Each type's name, channels and target in percent.
+from harness import run, timestamp
+
 TYPES = [("voice", 1, 1), ("conference", 6, 2), ("video", 30, 5)]
-
-
-def timestamp(second):
-    return time.strftime("%Y-%m-%dT%H:%M:%SZ", time.gmtime(FIRST_SECOND + second))
+WIDTHS = {name: width for name, width, _ in TYPES}
 
 
 def make_calls(count, span, mean=180):
     rng = random.Random(1)
-    kinds = rng.choices(TYPES, weights=[90, 8, 2], k=count)
-    return [(kind, rng.randrange(span), int(rng.expovariate(1 / mean))) for kind in kinds]
+    names = rng.choices(list(WIDTHS), weights=[90, 8, 2], k=count)
+    return [(name, rng.randrange(span), int(rng.expovariate(1 / mean))) for name in names]
 
 
-def busiest_hour(calls):
+def find_busiest_start(calls):
     changes = [0] * (max(start + length for _, start, length in calls) + 3601)
-    for (_, width, _), start, length in calls:
-        changes[start] += width
-        changes[start + length] -= width
+    for name, start, length in calls:
+        changes[start] += WIDTHS[name]
+        changes[start + length] -= WIDTHS[name]
     used = [0, *accumulate(accumulate(changes))]
     first = min(start for _, start, _ in calls)
     return max(range(first, len(used) - 3600), key=lambda at: used[at + 3600] - used[at])
 
 
 def smallest_link(calls, hour, number):
-    seconds = dict.fromkeys(TYPES, 0)
-    for kind, start, length in calls:
-        seconds[kind] += len(range(max(start, hour), min(start + length, hour + 3600)))
-    loads = [(kind[1], number(seconds[kind]) / 3600) for kind in TYPES]
+    seconds = dict.fromkeys(WIDTHS, 0)
+    for name, start, length in calls:
+        seconds[name] += len(range(max(start, hour), min(start + length, hour + 3600)))
+    loads = [(width, number(seconds[name]) / 3600) for name, width in WIDTHS.items()]
     weights, total = [number(1)], number(1)
     while True:
         odds = [sum(weights[-width:]) / total for width, _ in loads]
@@ -50,20 +44,9 @@ def smallest_link(calls, hour, number):
         total += weights[-1]
 
 
-def run(calls, *options):
-    with open("types.csv", "w") as file:
-        file.write("type,channels,target\n")
-        file.writelines(f"{name},{width},{target}%\n" for name, width, target in TYPES)
-    with open("calls.csv", "w") as file:
-        file.write("type,start,duration\n")
-        file.writelines(f"{kind[0]},{timestamp(start)},{length}\n" for kind, start, length in calls)
-    command = [os.environ["PROGRAM"], "types.csv", "calls.csv", *options]
-    return subprocess.check_output(command, text=True).splitlines()
-
-
 def check(calls, number):
-    lines = run(calls, "--exact")
-    hour = busiest_hour(calls)
+    lines = run(TYPES, calls, "--exact").lines
+    hour = find_busiest_start(calls)
     capacity, odds = smallest_link(calls, hour, number)
     assert lines[0] == f"The busiest hour starts at {timestamp(hour)}.", lines[0]
     assert lines[-5].endswith(f"every target has {capacity:,} channels."), lines[-5]
@@ -76,20 +59,20 @@ def check(calls, number):
 
 def judged_hours(calls):
     """Maps each judged hour's start to its seconds for each type, earliest first."""
-    busiest = busiest_hour(calls)
-    hours = defaultdict(lambda: dict.fromkeys(TYPES, 0))
-    for kind, start, length in calls:
-        quarter = start - (FIRST_SECOND + start) % 900
-        for hour in {busiest, *range(quarter - 3600, start + length, 900)}:
+    busiest_start = find_busiest_start(calls)
+    hours = defaultdict(lambda: dict.fromkeys(WIDTHS, 0))
+    for name, start, length in calls:
+        quarter = start - start % 900
+        for hour in {busiest_start, *range(quarter - 3600, start + length, 900)}:
             inside = min(start + length, hour + 3600) - max(start, hour)
             if inside > 0:
-                hours[hour][kind] += inside
+                hours[hour][name] += inside
     return dict(sorted(hours.items()))
 
 
 def odds_by_capacity(seconds):
     """Yields each type's odds on links of 0, 1, 2... channels."""
-    loads = [(kind[1], seconds[kind] / 3600) for kind in TYPES]
+    loads = [(width, seconds[name] / 3600) for name, width in WIDTHS.items()]
     weights, total = [1.0], 1.0
     while True:
         yield [sum(weights[-width:]) / total for width, _ in loads]
@@ -138,7 +121,8 @@ def check_every_hour(calls, too_few, trunk):
         "",
         f"One channel fewer first misses a target in the hour that starts at {first_miss}.",
     ]
-    lines = run(calls, "--every-hour", "--capacity", str(too_few), "--trunk", str(trunk))[19:-4]
+    options = ["--every-hour", "--capacity", too_few, "--trunk", trunk]
+    lines = run(TYPES, calls, *options, piped=True).lines[19:-4]
     assert [" ".join(line.split()) for line in lines] == expected, (lines, expected)
 
 

@@ -8,7 +8,7 @@ import time
 from collections import deque
 from math import factorial
 
-from timed import run
+from harness import run
 
 SPAN = 16 * 3600
 
