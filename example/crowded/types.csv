@@ -1,0 +1,3 @@
+type,channels,target
+voice,1,1%
+video,6,60%
