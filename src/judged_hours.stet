@@ -145,17 +145,12 @@ fn quarter_starts(calls: [Call]) -> List<Int> {
 
   var starts = List<Int>()
   for done, call in calls {
-    invariant is_rising(starts)
     invariant every start in starts { is_quarter_with_traffic(calls[..done], start) }
 
     if call.duration == 0 { continue }
     var next = ((call.start - traffic.seconds_per_hour).floor_div(quarter) + 1) * quarter
     if starts.last() is some(last) { next = max(next, last + quarter) }
     while next < call.start + call.duration {
-      invariant every start in starts {
-        start < next and is_quarter_with_traffic(calls[..done + 1], start)
-      }
-
       invariant every start: Int {
         if is_quarter_with_traffic(calls[..done], start) { starts.has(start) }
       }

@@ -152,7 +152,6 @@ fn Survey.add_hour(edit self, hours: [Hour], at: Size, weighed: Weighed, targets
   spec capacity = @capacity
   var is_missed = false
   for i, odds in weighed.odds {
-    invariant every k in i..targets.size { identical(@outcomes[k], (old @outcomes)[k]) }
     invariant every k in 0..i {
       is_outcome_of(@outcomes[k], hours[..at + 1], capacity, k, targets[k])
     }

@@ -147,6 +147,8 @@ proof fn ratio_moves_little(
   // The gap in the claim, times `levels`, is the difference of these two products.
   most = levels * whole * rounded_whole
   prove 0 <= (parts * levels * share - unit * rounded_share) * rounded_whole <= most
+
+  // The second has the same bounds, so their difference is within `most` of 0.
   prove 0 <= (parts * levels * whole - unit * rounded_whole) * rounded_share <= most
 }
 

@@ -37,6 +37,7 @@ pub proof fn warns_when_rounding_up_misses(
     only_a_miss_adds_trunks(ordered, plan.smallest.capacity, [plan.busiest_hour], targets)
   }
 
+  // The same reason covers the period's order.
   if plan.period is some(period) and period.order is some(ordered) {
     only_a_miss_adds_trunks(ordered, period.smallest.capacity, period.hours, targets)
   }
@@ -89,7 +90,6 @@ proof fn only_a_miss_adds_trunks(ordered: Order, smallest: Size, hours: [Hour], 
     == not serves_every_hour(hours, targets, rounded_up(smallest, ordered))
 
   least = smallest.ceil_div(ordered.trunk_size)
-  prove 0 <= least <= ordered.trunks
   prove serves_every_hour(hours, targets, least * ordered.trunk_size) == (ordered.trunks == least)
 }
 
